@@ -1,0 +1,15 @@
+# Notes
+
+## Open questions about the spec
+- **Does a frozen hold count as waiting in the demand report?** Here it doesn't, since it can't take a copy. A hold whose card is at its cap does count.
+- **Does a copy on loan count toward a card's cap?** Here it doesn't. A copy is assigned from the check-in that gives it to a hold until it's collected, or the hold ends.
+- **Does a hold take a copy that's already on a shelf?** Here it does once staff fetch the copy and check it in. Each branch has a pull list of those copies, and they aren't lent to anyone else in the meantime.
+
+## Rules that must always hold
+1. Nobody gets a copy ahead of me if I asked first and could have had it.
+2. If I'm passed over, I keep my place in line.
+3. My hold is never given two copies, and my copy is never given to anyone else, however many desks check in at once.
+4. A local-only copy is never sent or lent anywhere but at its home branch.
+5. I'm given nothing while my hold is frozen or my card is at its cap.
+6. No other patron can see or change my holds.
+7. A copy that nobody collects goes back into circulation.
