@@ -1,5 +1,5 @@
 import server/scenarios { anonymous }
-import ./scene { admin, with_server, with_token }
+import ./scene { add_person, admin, with_server, with_token }
 
 with scenarios
 
@@ -10,5 +10,35 @@ test "an administrator adds an account, and a stranger can't" {
     expect with_token("eve", "a guess at the admin's token").post("/accounts", body).status() == 401
     expect admin().post("/accounts", body).int_at("id") == 2
     expect admin().post("/accounts", `{"name":"ann","role":"mayor"}`).status() == 400
+  })
+}
+
+test "only administrators add accounts and hand out tokens" {
+  with_server(() => {
+    body = `{"name":"eve","role":"admin"}`
+    for person in [add_person("ann", :patron), add_person("dee", :desk)] {
+      expect person.client.post("/accounts", body).status() == 403
+      expect person.client.post("/accounts/1/token", "").status() == 403
+    }
+
+    expect add_person("ada", :admin).client.post("/accounts", body).status() == 201
+    expect admin().post("/accounts/99/token", "").status() == 404
+  })
+}
+
+test "staff list the accounts, and patrons don't" {
+  with_server(() => {
+    (ann, dee) = (add_person("ann", :patron), add_person("dee", :desk))
+    expect dee.client.get("/accounts").json_at("items.1") == `{"id":2,"name":"ann","role":"patron"}`
+    expect ann.client.get("/accounts").status() == 403
+  })
+}
+
+test "a new token ends the last one" {
+  with_server(() => {
+    dee = add_person("dee", :desk)
+    token = admin().post("/accounts/{dee.id}/token", "").text_at("token")
+    expect dee.client.get("/accounts").status() == 401
+    expect with_token("dee", token).get("/accounts").status() == 200
   })
 }
