@@ -6,6 +6,7 @@ import keys
 import sql { Row }
 import server/auth
 import server/http { Staff }
+import server/row_ids { Id }
 import server/tables
 import server/verbs
 
@@ -17,7 +18,7 @@ pub type Role = patron | desk | admin
 pub Role is Json
 pub Role is Row
 
-pub check Admin { staff: Staff<Text> }
+pub check Admin { pub readonly staff: Staff<Text> }
 
 pub Admin is verbs.Caller<Text> {
   checks = ["admin"]
@@ -63,4 +64,56 @@ pub fn accounts_for_admin(admin: Admin) -> sql.Writable<Accounts, sql.Everyone> 
 
 pub fn accounts_for_staff(staff: Staff<Text>) -> sql.Rows<Accounts> {
   Accounts.whole().for_staff(staff).read_only()
+}
+
+// ## The catalog
+
+pub type Branches {}
+pub data Branch is Json, Row { id: Id<Branches>, name: Text }
+
+Branches is tables.Unowned {
+  name = "branch"
+  Public = Branch
+}
+
+pub Branches is row_ids.Table {
+  Key = Int
+  fn column() -> row_ids.Column { Branches.whole().ids_in("id") }
+}
+
+pub fn branches() -> sql.Rows<Branch> { Branches.readable() }
+
+pub fn branches_for_admin(admin: Admin) -> sql.Writable<Branches, sql.Everyone> {
+  Branches.whole().for_staff(admin.staff)
+}
+
+pub type Titles {}
+pub data Title is Json, Row { id: Id<Titles>, name: Text }
+
+Titles is tables.Unowned {
+  name = "title"
+  Public = Title
+}
+
+pub Titles is row_ids.Table {
+  Key = Int
+  fn column() -> row_ids.Column { Titles.whole().ids_in("id") }
+}
+
+pub fn titles() -> sql.Rows<Title> { Titles.readable() }
+
+pub fn titles_for_admin(admin: Admin) -> sql.Writable<Titles, sql.Everyone> {
+  Titles.whole().for_staff(admin.staff)
+}
+
+pub type Copies {}
+Copies is tables.Unowned { name = "copy" }
+
+pub Copies is row_ids.Table {
+  Key = Int
+  fn column() -> row_ids.Column { Copies.whole().ids_in("id") }
+}
+
+pub fn copies_for_staff(staff: Staff<Text>) -> sql.Writable<Copies, sql.Everyone> {
+  Copies.whole().for_staff(staff)
 }

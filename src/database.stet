@@ -22,5 +22,23 @@ pub Migrations is db.Schema {
         insert into account (name, role) values ('admin', 'admin')
         """,
     ),
+    db.step(
+      "create_catalog",
+      """
+        create table branch (id bigserial primary key, name text not null unique);
+        create table title (id bigserial primary key, name text not null);
+        create table copy (
+          id bigserial primary key,
+          barcode text not null unique,
+          title_id bigint not null references title,
+          home_branch_id bigint not null references branch,
+          is_local_only boolean not null,
+          status text not null
+            check (status in ('shelved', 'in_transit', 'set_aside', 'on_loan', 'lost')),
+          branch_id bigint not null references branch,
+          constraint copy_by_title unique (title_id, id),
+          constraint local_copy_stays_home check (not is_local_only or branch_id = home_branch_id))
+        """,
+    ),
   ]
 }

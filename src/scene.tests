@@ -2,7 +2,7 @@
 // network and clock.
 import json
 import server/db { Schema }
-import server/scenarios { TestClient, as_user }
+import server/scenarios { Reply, TestClient, as_user }
 import server/test_db
 import ./access { Role }
 import ./database
@@ -27,4 +27,15 @@ pub fn add_person(name: Str, role: Role) -> Person {
   id = admin().post("/accounts", body).int_at("id")
   token = admin().post("/accounts/{id}/token", "").text_at("token")
   Person { id, client: with_token(name, token) }
+}
+
+// A reply's status and error code, as in "409 name_taken".
+pub fn refusal(reply: Reply) -> Text { "{reply.status()} {reply.text_at("code")}" }
+
+pub fn make_branch(name: Str) -> Int {
+  admin().post("/branches", json.object().put("name", name).finish()).int_at("id")
+}
+
+pub fn make_title(name: Str) -> Int {
+  admin().post("/titles", json.object().put("name", name).finish()).int_at("id")
 }
