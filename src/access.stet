@@ -5,7 +5,7 @@ import json { Json }
 import keys
 import sql { Row }
 import server/auth
-import server/http { Staff }
+import server/http { MaybeStaff, Staff }
 import server/row_ids { Id }
 import server/tables
 import server/verbs
@@ -116,4 +116,27 @@ pub Copies is row_ids.Table {
 
 pub fn copies_for_staff(staff: Staff<Text>) -> sql.Writable<Copies, sql.Everyone> {
   Copies.whole().for_staff(staff)
+}
+
+// ## Cards
+
+pub type Cards {}
+
+Cards is tables.OfMember {
+  name = "card"
+  member_column = "id"
+}
+
+pub fn cards_for_admin(admin: Admin) -> sql.Writable<Cards, sql.Everyone> {
+  Cards.whole().for_staff(admin.staff)
+}
+
+pub fn cards_for_staff(staff: Staff<Text>) -> sql.Rows<Cards> {
+  Cards.whole().for_staff(staff).read_only()
+}
+
+// Staff see everyone's card, and a patron only their own.
+pub fn visible_cards(user: MaybeStaff<Text>) -> sql.Rows<Cards> {
+  if user.staff is some(staff) { return cards_for_staff(staff) }
+  Cards.readable(user.caller.owner())
 }

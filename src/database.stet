@@ -40,5 +40,13 @@ pub Migrations is db.Schema {
           constraint local_copy_stays_home check (not is_local_only or branch_id = home_branch_id))
         """,
     ),
+    db.step(
+      "create_card",
+      """
+        create table card (
+          id bigint primary key references account,
+          cap bigint not null check (cap >= 0))
+        """,
+    ),
   ]
 }

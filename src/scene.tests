@@ -39,3 +39,13 @@ pub fn make_branch(name: Str) -> Int {
 pub fn make_title(name: Str) -> Int {
   admin().post("/titles", json.object().put("name", name).finish()).int_at("id")
 }
+
+pub fn set_cap(patron: Person, cap: Int) {
+  expect admin().put("/cards/{patron.id}", json.object().put("cap", cap).finish()).status() == 200
+}
+
+pub fn make_patron(name: Str, cap: Int = 5) -> Person {
+  patron = add_person(name, :patron)
+  set_cap(patron, cap)
+  patron
+}
