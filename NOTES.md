@@ -13,3 +13,9 @@
 5. I'm given nothing while my hold is frozen or my card is at its cap.
 6. No other patron can see or change my holds.
 7. A copy that nobody collects goes back into circulation.
+
+## Other rules
+- A card has at most one open hold on a title. A hold that's placed again goes to the back of the line.
+- Only its patron changes or cancels a hold. It can be frozen or given another pickup branch only while it's waiting.
+- A hold is accepted even if no copy can serve its pickup branch yet.
+- A patron may make 300 changes to holds in 10 minutes on each server, and then gets 429. Ended holds are kept.

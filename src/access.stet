@@ -5,7 +5,8 @@ import json { Json }
 import keys
 import sql { Row }
 import server/auth
-import server/http { MaybeStaff, Staff }
+import server/http { MaybeStaff, SignedIn, Staff }
+import server/rate
 import server/row_ids { Id }
 import server/tables
 import server/verbs
@@ -25,6 +26,20 @@ pub Admin is verbs.Caller<Text> {
   role = Int(Role.admin)
   fn admit(take by: Staff<Text>, _given: (), edit _tx: verbs.NoDatabase) -> Admin {
     Admin { staff: by }
+  }
+}
+
+// Someone who is changing their own holds. Staff who have a card can be patrons too.
+pub check Patron { caller: SignedIn<Text> }
+
+// Ended holds are kept, so this is what limits how much one patron can store.
+const patron_changes = rate.Rate { name: "patron_changes", n: 300, per: 10m }
+
+pub Patron is verbs.Caller<Text> {
+  checks = []
+  fn enter(by: SignedIn<Text>, _request: http.Request) { rate.enforce(patron_changes, by.id) }
+  fn admit(take by: SignedIn<Text>, _given: (), edit _tx: verbs.NoDatabase) -> Patron {
+    Patron { caller: by }
   }
 }
 
@@ -139,4 +154,28 @@ pub fn cards_for_staff(staff: Staff<Text>) -> sql.Rows<Cards> {
 pub fn visible_cards(user: MaybeStaff<Text>) -> sql.Rows<Cards> {
   if user.staff is some(staff) { return cards_for_staff(staff) }
   Cards.readable(user.caller.owner())
+}
+
+pub fn own_card(patron: Patron) -> sql.Rows<Cards> { Cards.readable(patron.caller.owner()) }
+
+// ## Holds
+
+pub type Holds {}
+
+Holds is tables.OfMember {
+  name = "hold"
+  member_column = "card_id"
+  fixed = ["title_id", "placed_at"]
+}
+
+pub fn own_holds(patron: Patron) -> sql.Writable<Holds> { Holds.writable(patron.caller.owner()) }
+
+pub fn holds_for_staff(staff: Staff<Text>) -> sql.Writable<Holds, sql.Everyone> {
+  Holds.whole().for_staff(staff)
+}
+
+// Staff see everyone's holds, and a patron only their own.
+pub fn visible_holds(user: MaybeStaff<Text>) -> sql.Rows<Holds> {
+  if user.staff is some(staff) { return holds_for_staff(staff).read_only() }
+  Holds.readable(user.caller.owner())
 }

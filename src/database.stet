@@ -48,5 +48,29 @@ pub Migrations is db.Schema {
           cap bigint not null check (cap >= 0))
         """,
     ),
+    db.step(
+      "create_hold",
+      """
+        create table hold (
+          id bigserial primary key,
+          card_id bigint not null references card,
+          title_id bigint not null references title,
+          pickup_branch_id bigint not null references branch,
+          status text not null default 'waiting' check (status in
+            ('waiting', 'in_transit', 'ready', 'collected', 'canceled', 'expired')),
+          is_frozen boolean not null default false,
+          copy_id bigint,
+          placed_at timestamptz not null default now(),
+          collect_by timestamptz,
+          constraint copy_is_of_title foreign key (title_id, copy_id) references copy (title_id, id),
+          constraint frozen_hold_waits check (not is_frozen or status = 'waiting'),
+          constraint filled_hold_has_copy
+            check (status = 'canceled' or (status = 'waiting') = (copy_id is null)));
+        create unique index one_open_hold on hold (card_id, title_id)
+          where status in ('waiting', 'in_transit', 'ready');
+        create index hold_by_card on hold (card_id, id);
+        create index hold_by_title on hold (title_id, id)
+        """,
+    ),
   ]
 }

@@ -13,11 +13,13 @@ import ./accounts
 import ./cards
 import ./catalog
 import ./database
+import ./holds
 
 fn add_routes(edit router: http.Router<Text>) {
   accounts.add_routes(edit router)
   catalog.add_routes(edit router)
   cards.add_routes(edit router)
+  holds.add_routes(edit router)
   router.health("/healthz", () => true)
 }
 

@@ -49,3 +49,13 @@ pub fn make_patron(name: Str, cap: Int = 5) -> Person {
   set_cap(patron, cap)
   patron
 }
+
+pub fn Person.try_place(self, title_id: Int, pickup_branch_id: Int) -> Reply {
+  body = json.object().put("title_id", title_id).put("pickup_branch_id", pickup_branch_id)
+  @client.post("/holds", body.finish())
+}
+
+// Places a hold, and returns its id.
+pub fn Person.place(self, title_id: Int, pickup_branch_id: Int) -> Int {
+  @try_place(title_id, pickup_branch_id).int_at("id")
+}

@@ -1,0 +1,113 @@
+// What patrons do with their own holds. A hold's id is its place in line, so that never changes.
+import error
+import json { Json }
+import sql { Row }
+import server/db { Page, Tx }
+import server/http { Created, MaybeStaff }
+import server/owned
+import server/row_ids { Id }
+import server/verbs { Verbs }
+import ./access { Branches, Copies, Patron, Titles }
+import ./catalog
+
+pub fn add_routes(edit router: http.Router<Text>) {
+  router.read("GET /holds", list_holds)
+  router.read("GET /holds/:id", show_hold)
+  router.change("POST /holds", place_hold)
+  router.change("PATCH /holds/:id", change_hold)
+  router.change("DELETE /holds/:id", cancel_hold)
+}
+
+// A copy is assigned to a hold while that's `in_transit` or `ready`. The last three are final.
+pub type HoldStatus = waiting | in_transit | ready | collected | canceled | expired
+pub HoldStatus is Json
+pub HoldStatus is Row
+
+pub data Hold is Json, Row {
+  id: Int,
+  card_id: Int,
+  title_id: Id<Titles>,
+  pickup_branch_id: Id<Branches>,
+  status: HoldStatus,
+  is_frozen: Bool,
+  copy_id: Id<Copies>?,
+  placed_at: Moment,
+  collect_by: Moment?,
+}
+
+data HoldFilter is http.Query {
+  card_id: Int? = none,
+  title_id: Id<Titles>? = none,
+  status: HoldStatus? = none,
+}
+
+fn list_holds(user: MaybeStaff<Text>, filter: HoldFilter, paging: owned.Wanted<100>) -> Page<Hold> {
+  var holds = access.visible_holds(user)
+  if filter.card_id is some(card_id) { holds = holds.where("card_id = {card_id}") }
+  if filter.title_id is some(title_id) { holds = holds.where("title_id = {title_id}") }
+  if filter.status is some(status) { holds = holds.where("status = {status}") }
+  db.page<Hold>(holds, "id", paging.page())
+}
+
+// Someone else's hold gets 404, here and below, as if it didn't exist.
+fn show_hold(user: MaybeStaff<Text>, id: Int) -> Hold {
+  error.found(db.find<Hold>(access.visible_holds(user), id))
+}
+
+data NewHold is Json { title_id: Id<Titles>, pickup_branch_id: Id<Branches> }
+
+fn place_hold(patron: Patron, edit tx: Tx, new: NewHold) -> Created<Hold> {
+  if tx.one<Int>("select id from {access.own_card(patron)}") is none {
+    fail error.conflict("This account has no card.", code: "no_card")
+  }
+
+  catalog.check_branch_exists(edit tx, new.pickup_branch_id)
+  catalog.check_title_exists(edit tx, new.title_id)
+
+  // A title's holds take turns to get their ids and commit. Otherwise a check-in could see a later
+  // hold while an earlier one was still being saved.
+  tx.execute("select pg_advisory_xact_lock({new.title_id})")
+  placed = tx.execute_one<Hold>("""
+    insert into {access.own_holds(patron)} (title_id, pickup_branch_id)
+    values ({new.title_id}, {new.pickup_branch_id})
+    on conflict (card_id, title_id) where status in ('waiting', 'in_transit', 'ready') do nothing
+    returning *
+    """)
+  Created(placed else fail error.conflict("You have a hold on that title.", code: "already_held"))
+}
+
+data HoldChanges { is_frozen: Bool? = none, pickup_branch_id: Id<Branches>? = none }
+HoldChanges is Json { null_is_none = false }
+
+fn change_hold(patron: Patron, edit tx: Tx, id: Int, changes: HoldChanges) -> Hold {
+  holds = access.own_holds(patron)
+  hold = error.found(tx.find<Hold>(holds, id))
+  if hold.status != :waiting {
+    fail error.conflict("Only a waiting hold can be changed.", code: "not_waiting")
+  }
+
+  if changes.pickup_branch_id is some(branch_id) { catalog.check_branch_exists(edit tx, branch_id) }
+  changed = Hold {
+    ..hold,
+    is_frozen: changes.is_frozen else hold.is_frozen,
+    pickup_branch_id: changes.pickup_branch_id else hold.pickup_branch_id,
+  }
+
+  tx.save(holds, hold, changed)
+  changed
+}
+
+// A copy that was assigned to the hold goes to the next in line when it's next checked in.
+fn cancel_hold(patron: Patron, edit tx: Tx, id: Int) {
+  holds = access.own_holds(patron)
+  hold = error.found(tx.find<Hold>(holds, id))
+  match hold.status {
+    :waiting | :in_transit | :ready => tx.save(holds, hold, hold.ended(:canceled))
+    :canceled => {}
+    :collected | :expired => fail error.conflict("That hold has ended.", code: "hold_ended")
+  }
+}
+
+pub fn Hold.ended(self, status: HoldStatus) -> Hold {
+  Hold { ..self, status, is_frozen: false, collect_by: none }
+}
