@@ -19,3 +19,5 @@
 - Only its patron changes or cancels a hold. It can be frozen or given another pickup branch only while it's waiting.
 - A hold is accepted even if no copy can serve its pickup branch yet.
 - A patron may make 300 changes to holds in 10 minutes on each server, and then gets 429. Ended holds are kept.
+- Once a copy is assigned, it stays with that hold, even if an earlier hold is unfrozen or the card's cap is lowered. If it's checked in at the wrong branch, it's sent on.
+- Desk staff aren't tied to a branch. Each scan says where it's made.

@@ -72,5 +72,14 @@ pub Migrations is db.Schema {
         create index hold_by_title on hold (title_id, id)
         """,
     ),
+    db.step(
+      "index_lines_and_assigned_holds",
+      """
+        create index hold_line on hold (title_id, id) where status = 'waiting';
+        create index assigned_by_card on hold (card_id) where status in ('in_transit', 'ready');
+        create unique index one_hold_per_copy on hold (copy_id)
+          where status in ('in_transit', 'ready')
+        """,
+    ),
   ]
 }

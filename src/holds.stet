@@ -108,6 +108,27 @@ fn cancel_hold(patron: Patron, edit tx: Tx, id: Int) {
   }
 }
 
+// How long a copy stays set aside.
+const pickup_window = 168h
+
+// The hold once its copy has been checked in at `here`.
+pub fn Hold.filled(self, copy_id: Id<Copies>, here: Id<Branches>, now: Moment) -> Hold {
+  claim result.id == @id and result.copy_id == some(copy_id)
+
+  // A patron is only told to come if the copy is there, and only then does their time run.
+  claim result.status == if here == @pickup_branch_id { HoldStatus.ready } else { :in_transit }
+  claim (result.collect_by is not none) == (result.status == :ready)
+
+  // Scanning a copy again doesn't move its deadline.
+  claim if result.status == :ready and @collect_by is not none { result.collect_by == @collect_by }
+
+  if here != @pickup_branch_id {
+    return Hold { ..self, status: :in_transit, copy_id, collect_by: none }
+  }
+
+  Hold { ..self, status: :ready, copy_id, collect_by: @collect_by else (now + pickup_window) }
+}
+
 pub fn Hold.ended(self, status: HoldStatus) -> Hold {
   Hold { ..self, status, is_frozen: false, collect_by: none }
 }

@@ -13,6 +13,7 @@ import ./accounts
 import ./cards
 import ./catalog
 import ./database
+import ./desk
 import ./holds
 
 fn add_routes(edit router: http.Router<Text>) {
@@ -20,6 +21,7 @@ fn add_routes(edit router: http.Router<Text>) {
   catalog.add_routes(edit router)
   cards.add_routes(edit router)
   holds.add_routes(edit router)
+  desk.add_routes(edit router)
   router.health("/healthz", () => true)
 }
 

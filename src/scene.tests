@@ -59,3 +59,51 @@ pub fn Person.try_place(self, title_id: Int, pickup_branch_id: Int) -> Reply {
 pub fn Person.place(self, title_id: Int, pickup_branch_id: Int) -> Int {
   @try_place(title_id, pickup_branch_id).int_at("id")
 }
+
+pub fn Person.status_of(self, hold_id: Int) -> Text {
+  @client.get("/holds/{hold_id}").text_at("status")
+}
+
+pub fn Person.set_frozen(self, hold_id: Int, is_frozen: Bool) {
+  body = json.object().put("is_frozen", is_frozen).finish()
+  expect @client.patch("/holds/{hold_id}", body).status() == 200
+}
+
+// The ids of the branches and the title that `with_library` adds.
+pub const central = 1
+pub const north = 2
+pub const south = 3
+pub const emma = 1
+pub const branch_names: List<Text> = ["Central", "North", "South"]
+
+// Runs a scene with three branches and a title, and gives it someone who works at the desks.
+pub fn with_library(scene: fn(Person)) {
+  with_server(() => {
+    for name in branch_names { _ = make_branch(name) }
+    _ = make_title("Emma")
+    scene(add_person("dee", :desk))
+  })
+}
+
+pub fn make_copy(barcode: Str, title_id: Int, home_branch_id: Int, is_local_only: Bool = false) {
+  body = json.object()
+    .put("barcode", barcode)
+    .put("title_id", title_id)
+    .put("home_branch_id", home_branch_id)
+    .put("is_local_only", is_local_only)
+  expect admin().post("/copies", body.finish()).status() == 201
+}
+
+pub fn Person.try_check_in(self, barcode: Str, branch_id: Int) -> Reply {
+  body = json.object().put("barcode", barcode).put("branch_id", branch_id)
+  @client.post("/check-ins", body.finish())
+}
+
+// Checks a copy in, and returns the answer in words, as in "send to North for hold 2".
+pub fn Person.check_in(self, barcode: Str, branch_id: Int) -> Text {
+  slip = @try_check_in(barcode, branch_id)
+  action = slip.text_at("action")
+  branch = branch_names[slip.int_at("branch_id") - 1]
+  words = if action == "send" { "send to {branch}" } else { "{action} at {branch}" }
+  if slip.contains(`"hold":`) { "{words} for hold {slip.int_at("hold.id")}" } else { words }
+}

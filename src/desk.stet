@@ -1,0 +1,88 @@
+// What staff do with a copy that's in their hands. Each request is one serializable transaction, so
+// two desks that choose the same hold, or a card's last free place, can't both commit.
+import error
+import json { Json }
+import server/db { Tx }
+import server/http { Staff }
+import server/row
+import server/row_ids { Id }
+import server/verbs { Verbs }
+import ./access { Branches }
+import ./catalog { Barcode, CopyStatus, Item }
+import ./holds { Hold }
+import ./queue { Action, Candidate }
+
+pub fn add_routes(edit router: http.Router<Text>) { router.change("POST /check-ins", check_in) }
+
+// ## Checking in
+
+data CheckIn is Json { barcode: Barcode, branch_id: Id<Branches> }
+
+// What to do with the copy, the branch at which it ends up, and the hold that it's for, if any.
+data Slip is Json { action: Action, branch_id: Id<Branches>, hold: Hold? }
+
+// Staff check a copy in whenever it reaches them: from a patron, a van or a shelf. Doing so twice
+// is harmless.
+fn check_in(staff: Staff<Text>, edit tx: Tx, scan: CheckIn) -> Slip {
+  item = find_copy(edit tx, staff, scan.barcode)
+  catalog.check_branch_exists(edit tx, scan.branch_id)
+  found = hold_for(edit tx, staff, item)
+  route = queue.route(item, scan.branch_id, found?.pickup_branch_id)
+
+  moved = Item { ..item, status: status_after(route.action), branch_id: route.branch_id }
+  tx.save(access.copies_for_staff(staff), item, moved)
+
+  hold = found else return Slip { action: route.action, branch_id: route.branch_id, hold: none }
+  filled = hold.filled(item.id, scan.branch_id, Clock.now())
+  tx.save(access.holds_for_staff(staff), hold, filled)
+  Slip { action: route.action, branch_id: route.branch_id, hold: filled }
+}
+
+table status_after(action: Action) -> CopyStatus {
+  :set_aside => :set_aside
+  :send      => :in_transit
+  :reshelve  => :shelved
+}
+
+// ## Finding a copy and its hold
+
+fn find_copy(edit tx: Tx, staff: Staff<Text>, barcode: Str) -> Item {
+  tx.one<Item>("select * from {access.copies_for_staff(staff)} where barcode = {barcode}")
+    else fail error.new(404, "No copy has that barcode.", code: "unknown_barcode")
+}
+
+// The hold that the copy is already assigned to, or else the one that should get it.
+fn hold_for(edit tx: Tx, staff: Staff<Text>, item: Item) -> Hold? {
+  assigned_hold(edit tx, staff, item) else next_in_line(edit tx, staff, item)
+}
+
+fn assigned_hold(edit tx: Tx, staff: Staff<Text>, item: Item) -> Hold? {
+  tx.one<Hold>("""
+    select * from {access.holds_for_staff(staff)}
+    where copy_id = {item.id} and status in ('in_transit', 'ready')
+    """)
+}
+
+// A line may be thousands long, and the hold that's wanted is usually near its front.
+const holds_per_read = 100
+
+fn next_in_line(edit tx: Tx, staff: Staff<Text>, item: Item) -> Hold? {
+  (all_holds, cards) = (access.holds_for_staff(staff), access.cards_for_staff(staff))
+  var after = 0
+  loop {
+    line = tx.all<Candidate>("""
+      select hold.id, hold.card_id, hold.pickup_branch_id, hold.is_frozen, card.cap,
+        (select count(*) from {all_holds} other
+          where other.card_id = hold.card_id and other.status in ('in_transit', 'ready')) as assigned
+      from {all_holds} join {cards} on card.id = hold.card_id
+      where hold.title_id = {item.title_id} and hold.status = 'waiting' and hold.id > {after}
+      order by hold.id limit {holds_per_read}
+      """)
+    if queue.earliest_eligible(item, line) is some(chosen) {
+      return row.required(tx.find<Hold>(all_holds, chosen.id))
+    }
+
+    if line.size < holds_per_read { return none }
+    after = line[line.size - 1].id
+  }
+}
