@@ -1,5 +1,6 @@
 // The tables, and the rules that the database itself keeps, whichever route or job writes.
 import server/db
+import server/db_rules
 import server/idempotency_sql
 
 pub type Migrations {}
@@ -79,6 +80,30 @@ pub Migrations is db.Schema {
         create index assigned_by_card on hold (card_id) where status in ('in_transit', 'ready');
         create unique index one_hold_per_copy on hold (copy_id)
           where status in ('in_transit', 'ready')
+        """,
+    ),
+    db_rules.on_update(
+      "hold_keeps_its_place",
+      "hold",
+      "new.id = old.id and new.card_id = old.card_id and new.title_id = old.title_id",
+    ),
+    db_rules.on_update(
+      "hold_is_filled_once",
+      "hold",
+      """
+        old.status in ('waiting', 'in_transit', 'ready')
+          and (old.copy_id is null or new.copy_id is null or new.copy_id = old.copy_id)
+        """,
+    ),
+    // This looks only at new assignments, since a cap may be lowered past what a card already has.
+    db_rules.on_update(
+      "card_stays_within_cap",
+      "hold",
+      """
+        old.status <> 'waiting' or new.status not in ('in_transit', 'ready')
+          or (select cap from card where card.id = new.card_id) >= (
+            select count(*) from hold other
+            where other.card_id = new.card_id and other.status in ('in_transit', 'ready'))
         """,
     ),
   ]

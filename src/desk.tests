@@ -1,3 +1,4 @@
+import tasks
 import server/scenarios
 import ./scene {
   admin, central, emma, make_copy, make_patron, make_title, north, refusal, set_cap, south,
@@ -111,5 +112,70 @@ test "the search goes on past each read of the line" {
 
     make_copy("spare", emma, central)
     expect dee.check_in("spare", central) == "reshelve at Central"
+  })
+}
+
+// ## Several desks at once
+
+fn check_in_together(dee: scene.Person, barcodes: [Str]) -> List<Text> {
+  simulate(only: [], () => tasks.map_index(barcodes.size, i => dee.check_in(barcodes[i], central)))
+    .sorted()
+}
+
+test "simultaneous check-ins fill each hold once, and in order" {
+  with_library(dee => {
+    for barcode in ["E1", "E2", "E3"] { make_copy(barcode, emma, central) }
+    for name in ["ann", "bo"] { _ = make_patron(name).place(emma, north) }
+    expect check_in_together(dee, ["E1", "E2", "E3"])
+      == ["reshelve at Central", "send to North for hold 1", "send to North for hold 2"]
+  })
+}
+
+test "a copy that's scanned twice at once fills one hold" {
+  with_library(dee => {
+    make_copy("E1", emma, central)
+    for name in ["ann", "bo"] { _ = make_patron(name).place(emma, north) }
+    expect check_in_together(dee, ["E1", "E1"]).all(slip => slip == "send to North for hold 1")
+  })
+}
+
+test "simultaneous check-ins of two titles don't take a card over its cap" {
+  with_library(dee => {
+    (dune, ann) = (make_title("Dune"), make_patron("ann", cap: 1))
+    for title in [emma, dune] {
+      make_copy("C{title}", title, central)
+      _ = ann.place(title, north)
+    }
+
+    slips = check_in_together(dee, ["C1", "C2"])
+    expect slips[0] == "reshelve at Central" and slips[1].starts_with("send to North")
+  })
+}
+
+test "a freeze and a check-in at once come one after the other" {
+  with_library(dee => {
+    make_copy("E1", emma, central)
+    ann = make_patron("ann")
+    (first, second) = (ann.place(emma, north), make_patron("bo").place(emma, north))
+    (freeze, slip) = simulate(
+      only: [],
+      () => tasks.all(
+        () => ann.client.patch("/holds/{first}", `{"is_frozen":true}`).status(),
+        () => dee.check_in("E1", central),
+      ),
+    )
+    expect (freeze == 200 and slip == "send to North for hold {second}")
+      or (freeze == 409 and slip == "send to North for hold {first}")
+  })
+}
+
+test "whatever fails during a check-in, scanning again fills just the first hold" {
+  with_library(dee => {
+    make_copy("E1", emma, central)
+    for name in ["ann", "bo"] { _ = make_patron(name).place(emma, north) }
+    _ = simulate(() => dee.try_check_in("E1", central))
+    expect dee.check_in("E1", central) == "send to North for hold 1"
+    expect admin().get("/holds?status=waiting").int_at("items.size") == 1
+    expect admin().get("/copies").text_at("items.0.status") == "in_transit"
   })
 }
