@@ -21,3 +21,5 @@
 - A patron may make 300 changes to holds in 10 minutes on each server, and then gets 429. Ended holds are kept.
 - Once a copy is assigned, it stays with that hold, even if an earlier hold is unfrozen or the card's cap is lowered. If it's checked in at the wrong branch, it's sent on.
 - Desk staff aren't tied to a branch. Each scan says where it's made.
+- A patron whose hold would get a copy may take it at any branch that can lend it, which fulfils the hold. Borrowing any other copy leaves their hold as it is.
+- Loans have no due dates or borrowers here. A check-out only records that the copy has left.

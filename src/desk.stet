@@ -12,7 +12,10 @@ import ./catalog { Barcode, CopyStatus, Item }
 import ./holds { Hold }
 import ./queue { Action, Candidate }
 
-pub fn add_routes(edit router: http.Router<Text>) { router.change("POST /check-ins", check_in) }
+pub fn add_routes(edit router: http.Router<Text>) {
+  router.change("POST /check-ins", check_in)
+  router.change("POST /check-outs", check_out)
+}
 
 // ## Checking in
 
@@ -42,6 +45,37 @@ table status_after(action: Action) -> CopyStatus {
   :set_aside => :set_aside
   :send      => :in_transit
   :reshelve  => :shelved
+}
+
+// ## Checking out
+
+data CheckOut is Json { barcode: Barcode, branch_id: Id<Branches>, card_id: Int }
+
+// The hold that the loan fulfilled, if any.
+data Loan is Json { hold: Hold? }
+
+// This asks whose the copy is just as a check-in does, so nobody gets ahead of the line by taking a
+// copy from a shelf.
+fn check_out(staff: Staff<Text>, edit tx: Tx, scan: CheckOut) -> Loan {
+  item = find_copy(edit tx, staff, scan.barcode)
+  catalog.check_branch_exists(edit tx, scan.branch_id)
+  if tx.one<Int>("select id from {access.cards_for_staff(staff)} where id = {scan.card_id}")
+      is none {
+    fail error.new(404, "There's no such card.", code: "unknown_card")
+  }
+
+  found = hold_for(edit tx, staff, item)
+  if queue.refusal_to_lend(item, scan.branch_id, scan.card_id, found?.card_id) is some(refusal) {
+    fail error.conflict(refusal.message, code: "{refusal}")
+  }
+
+  lent = Item { ..item, status: :on_loan, branch_id: scan.branch_id }
+  tx.save(access.copies_for_staff(staff), item, lent)
+
+  hold = found else return Loan { hold: none }
+  collected = Hold { ..hold.ended(:collected), copy_id: item.id }
+  tx.save(access.holds_for_staff(staff), hold, collected)
+  Loan { hold: collected }
 }
 
 // ## Finding a copy and its hold

@@ -7,6 +7,8 @@ import ./scene {
 
 with scenarios
 
+// ## Checking in
+
 test "a copy that nobody wants is reshelved at home, or sent there" {
   with_library(dee => {
     make_copy("E1", emma, central)
@@ -112,6 +114,53 @@ test "the search goes on past each read of the line" {
 
     make_copy("spare", emma, central)
     expect dee.check_in("spare", central) == "reshelve at Central"
+  })
+}
+
+// ## Checking out
+
+test "only its patron collects a copy, which makes room on their card" {
+  with_library(dee => {
+    (dune, ann, bo) = (make_title("Dune"), make_patron("ann", cap: 1), make_patron("bo"))
+    make_copy("E1", emma, central)
+    make_copy("D1", dune, central)
+    (on_emma, on_dune) = (ann.place(emma, central), ann.place(dune, central))
+    expect dee.check_in("E1", central) == "set_aside at Central for hold {on_emma}"
+    expect dee.check_in("D1", central) == "reshelve at Central"
+
+    expect refusal(dee.check_out("E1", central, bo.id)) == "409 held_for_another"
+    expect dee.check_out("E1", central, ann.id).text_at("hold.status") == "collected"
+    expect refusal(dee.check_out("E1", central, ann.id)) == "409 already_on_loan"
+    expect refusal(ann.client.delete("/holds/{on_emma}")) == "409 hold_ended"
+
+    expect dee.check_in("D1", central) == "set_aside at Central for hold {on_dune}"
+    expect dee.check_in("E1", central) == "reshelve at Central"
+  })
+}
+
+test "a copy from the shelf is lent only if no eligible hold comes first" {
+  with_library(dee => {
+    for barcode in ["E1", "E2"] { make_copy(barcode, emma, central) }
+    (ann, bo) = (make_patron("ann"), make_patron("bo"))
+    first = ann.place(emma, north)
+    expect refusal(dee.check_out("E1", central, bo.id)) == "409 held_for_another"
+    ann.set_frozen(first, true)
+    expect dee.check_out("E1", central, bo.id).body == `{}`
+    ann.set_frozen(first, false)
+    expect dee.check_out("E2", central, ann.id).int_at("hold.id") == first
+    expect ann.status_of(first) == "collected"
+  })
+}
+
+test "a check-out needs staff and a card, and lends a local-only copy only at home" {
+  with_library(dee => {
+    make_copy("L1", emma, central, is_local_only: true)
+    ann = make_patron("ann")
+    expect ann.check_out("L1", central, ann.id).status() == 403
+    expect refusal(dee.check_out("L1", central, dee.id)) == "404 unknown_card"
+    expect refusal(dee.check_out("L1", 99, ann.id)) == "404 unknown_branch"
+    expect refusal(dee.check_out("L1", north, ann.id)) == "409 local_only"
+    expect dee.check_out("L1", central, ann.id).status() == 200
   })
 }
 

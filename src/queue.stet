@@ -1,4 +1,5 @@
 // Who gets a copy, and where it goes. These functions only decide, and touch no table.
+import error
 import json { Json }
 import sql { Row }
 import server/row_ids { Id }
@@ -78,4 +79,28 @@ pub proof fn local_copy_stays_home(item: Item, here: Id<Branches>, line: [Candid
   require item.is_local_only
   claim route(item, here, earliest_eligible(item, line)?.pickup_branch_id).branch_id
     == item.home_branch_id
+}
+
+// ## Who may take it away
+
+pub table Refusal  | message: error.Sentence {
+  already_on_loan  | "That copy is on loan. Check it in first."
+  local_only       | "That copy is only lent at its home branch."
+  held_for_another | "Someone else's hold comes first. Check the copy in."
+}
+
+// `held_for` is the card of the hold that gets the copy, if one does.
+pub fn refusal_to_lend(item: Item, here: Id<Branches>, card_id: Int, held_for: Int?) -> Refusal? {
+  claim if held_for is some(holder) and holder != card_id { result is not none }
+  claim if item.is_local_only and here != item.home_branch_id { result is not none }
+
+  // A patron can always collect their own copy at its home, or anywhere if it travels.
+  claim if held_for == some(card_id) and item.status != :on_loan {
+    if here == item.home_branch_id or not item.is_local_only { result is none }
+  }
+
+  if item.status == :on_loan { return :already_on_loan }
+  if not can_serve(item, here) { return :local_only }
+  if held_for is some(holder) and holder != card_id { return :held_for_another }
+  none
 }

@@ -107,3 +107,8 @@ pub fn Person.check_in(self, barcode: Str, branch_id: Int) -> Text {
   words = if action == "send" { "send to {branch}" } else { "{action} at {branch}" }
   if slip.contains(`"hold":`) { "{words} for hold {slip.int_at("hold.id")}" } else { words }
 }
+
+pub fn Person.check_out(self, barcode: Str, branch_id: Int, card_id: Int) -> Reply {
+  body = json.object().put("barcode", barcode).put("branch_id", branch_id).put("card_id", card_id)
+  @client.post("/check-outs", body.finish())
+}
