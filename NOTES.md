@@ -23,3 +23,4 @@
 - Desk staff aren't tied to a branch. Each scan says where it's made.
 - A patron whose hold would get a copy may take it at any branch that can lend it, which fulfils the hold. Borrowing any other copy leaves their hold as it is.
 - Loans have no due dates or borrowers here. A check-out only records that the copy has left.
+- A set-aside copy that turns up at another branch is sent back, and its week starts again when it arrives.

@@ -7,4 +7,5 @@ limits src/main.stet
 
   // One file says which rows a statement can reach. Plain SQL could reach any.
   only src/access may use server/tables
+  only src/expiry may use src/access.pickup_deadlines, src/access.holds_to_expire
   nobody may use db.unchecked

@@ -6,6 +6,7 @@ import keys
 import sql { Row }
 import server/auth
 import server/http { MaybeStaff, SignedIn, Staff }
+import server/jobs_sql
 import server/rate
 import server/row_ids { Id }
 import server/tables
@@ -179,3 +180,10 @@ pub fn visible_holds(user: MaybeStaff<Text>) -> sql.Rows<Holds> {
   if user.staff is some(staff) { return holds_for_staff(staff).read_only() }
   Holds.readable(user.caller.owner())
 }
+
+// These two have no caller, so package.stet lets only expiry.stet use them.
+pub fn pickup_deadlines() -> jobs_sql.Times<Holds, auth.MemberMarker> {
+  jobs_sql.times(Holds.whole(), "collect_by", key: "id")
+}
+
+pub fn holds_to_expire(card: auth.Owner) -> sql.Writable<Holds> { Holds.writable(card) }

@@ -2,6 +2,7 @@
 import server/db
 import server/db_rules
 import server/idempotency_sql
+import server/jobs_sql
 
 pub type Migrations {}
 
@@ -104,6 +105,15 @@ pub Migrations is db.Schema {
           or (select cap from card where card.id = new.card_id) >= (
             select count(*) from hold other
             where other.card_id = new.card_id and other.status in ('in_transit', 'ready'))
+        """,
+    ),
+    jobs_sql.create_calls_table,
+    db.step(
+      "index_pickup_deadlines",
+      """
+        alter table hold add constraint only_ready_hold_has_deadline
+          check ((status = 'ready') = (collect_by is not null));
+        create index hold_by_deadline on hold (collect_by, id) where collect_by is not null
         """,
     ),
   ]

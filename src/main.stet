@@ -14,6 +14,7 @@ import ./cards
 import ./catalog
 import ./database
 import ./desk
+import ./expiry
 import ./holds
 
 fn add_routes(edit router: http.Router<Text>) {
@@ -22,6 +23,7 @@ fn add_routes(edit router: http.Router<Text>) {
   cards.add_routes(edit router)
   holds.add_routes(edit router)
   desk.add_routes(edit router)
+  router.background(expiry.run)
   router.health("/healthz", () => true)
 }
 
