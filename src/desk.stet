@@ -1,4 +1,4 @@
-// What staff do with a copy that's in their hands. Each request is one serializable transaction, so
+// What staff do with one copy. Each request is one serializable transaction, so
 // two desks that choose the same hold, or a card's last free place, can't both commit.
 import error
 import json { Json }
@@ -15,6 +15,7 @@ import ./queue { Action, Candidate }
 pub fn add_routes(edit router: http.Router<Text>) {
   router.change("POST /check-ins", check_in)
   router.change("POST /check-outs", check_out)
+  router.change("POST /losses", report_loss)
 }
 
 // ## Checking in
@@ -76,6 +77,22 @@ fn check_out(staff: Staff<Text>, edit tx: Tx, scan: CheckOut) -> Loan {
   collected = Hold { ..hold.ended(:collected), copy_id: item.id }
   tx.save(access.holds_for_staff(staff), hold, collected)
   Loan { hold: collected }
+}
+
+// ## Losing a copy
+
+data Loss is Json { barcode: Barcode }
+
+// Without this, a hold would wait forever for a copy that fell off the van. It goes back to its
+// place in line. If the copy turns up, a check-in puts it back in service.
+fn report_loss(staff: Staff<Text>, edit tx: Tx, loss: Loss) {
+  item = find_copy(edit tx, staff, loss.barcode)
+  if assigned_hold(edit tx, staff, item) is some(hold) {
+    waiting = Hold { ..hold, status: :waiting, copy_id: none, collect_by: none }
+    tx.save(access.holds_for_staff(staff), hold, waiting)
+  }
+
+  tx.save(access.copies_for_staff(staff), item, Item { ..item, status: :lost })
 }
 
 // ## Finding a copy and its hold

@@ -164,6 +164,25 @@ test "a check-out needs staff and a card, and lends a local-only copy only at ho
   })
 }
 
+// ## Losing a copy
+
+test "a hold whose copy is lost keeps its place, and a copy that turns up serves again" {
+  with_library(dee => {
+    for barcode in ["E1", "E2"] { make_copy(barcode, emma, central) }
+    ann = make_patron("ann", cap: 1)
+    (first, second) = (ann.place(emma, north), make_patron("bo").place(emma, north))
+    expect dee.check_in("E1", north) == "set_aside at North for hold {first}"
+    expect ann.report_loss("E1").status() == 403
+    expect refusal(dee.report_loss("E3")) == "404 unknown_barcode"
+
+    expect dee.report_loss("E1").status() == 204
+    expect ann.status_of(first) == "waiting"
+    expect admin().get("/copies").text_at("items.0.status") == "lost"
+    expect dee.check_in("E2", central) == "send to North for hold {first}"
+    expect dee.check_in("E1", south) == "send to North for hold {second}"
+  })
+}
+
 // ## Several desks at once
 
 fn check_in_together(dee: scene.Person, barcodes: [Str]) -> List<Text> {

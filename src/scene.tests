@@ -112,3 +112,7 @@ pub fn Person.check_out(self, barcode: Str, branch_id: Int, card_id: Int) -> Rep
   body = json.object().put("barcode", barcode).put("branch_id", branch_id).put("card_id", card_id)
   @client.post("/check-outs", body.finish())
 }
+
+pub fn Person.report_loss(self, barcode: Str) -> Reply {
+  @client.post("/losses", json.object().put("barcode", barcode).finish())
+}
