@@ -24,3 +24,4 @@
 - A patron whose hold would get a copy may take it at any branch that can lend it, which fulfils the hold. Borrowing any other copy leaves their hold as it is.
 - Loans have no due dates or borrowers here. A check-out only records that the copy has left.
 - A set-aside copy that turns up at another branch is sent back, and its week starts again when it arrives.
+- A pull list has every shelved copy that could fill a hold, so one hold may list several. The others drop off once one is checked in.

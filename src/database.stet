@@ -116,5 +116,9 @@ pub Migrations is db.Schema {
         create index hold_by_deadline on hold (collect_by, id) where collect_by is not null
         """,
     ),
+    db.step(
+      "index_shelves",
+      "create index copy_on_shelf on copy (branch_id, id) where status in ('shelved', 'set_aside')",
+    ),
   ]
 }

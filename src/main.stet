@@ -16,6 +16,7 @@ import ./database
 import ./desk
 import ./expiry
 import ./holds
+import ./reports
 
 fn add_routes(edit router: http.Router<Text>) {
   accounts.add_routes(edit router)
@@ -24,6 +25,7 @@ fn add_routes(edit router: http.Router<Text>) {
   holds.add_routes(edit router)
   desk.add_routes(edit router)
   router.background(expiry.run)
+  reports.add_routes(edit router)
   router.health("/healthz", () => true)
 }
 

@@ -116,3 +116,9 @@ pub fn Person.check_out(self, barcode: Str, branch_id: Int, card_id: Int) -> Rep
 pub fn Person.report_loss(self, barcode: Str) -> Reply {
   @client.post("/losses", json.object().put("barcode", barcode).finish())
 }
+
+// The barcodes on a branch's pull list.
+pub fn Person.pull_list(self, branch_id: Int) -> List<Text> {
+  page = @client.get("/branches/{branch_id}/pull-list")
+  List.filled_by(page.int_at("items.size"), i => page.text_at("items.{i}.barcode"))
+}

@@ -1,0 +1,50 @@
+// Lists for the staff of a branch.
+import json { Json }
+import sql { Row }
+import server/db { Page, Tx }
+import server/http { Staff }
+import server/owned
+import server/row_ids { Id }
+import server/verbs { Verbs }
+import ./access { Branches, Copies, Titles }
+import ./catalog { CopyStatus }
+
+pub fn add_routes(edit router: http.Router<Text>) {
+  router.query("GET /branches/:id/pull-list", pull_list)
+}
+
+data Pull is Json, Row {
+  copy_id: Id<Copies>,
+  barcode: Text,
+  title_id: Id<Titles>,
+  title: Text,
+  status: CopyStatus,  // Which shelf it's on.
+}
+
+// The copies to fetch and check in: those set aside for a hold that has since ended, and those on
+// the open shelves that a hold could have now. The test of a hold has to agree with
+// `queue.earliest_eligible`, which decides at the check-in.
+fn pull_list(
+  staff: Staff<Text>,
+  edit tx: Tx,
+  id: Id<Branches>,
+  paging: owned.Wanted<100>,
+) -> Page<Pull> {
+  catalog.check_branch_exists(edit tx, id)
+  (holds, cards) = (access.holds_for_staff(staff), access.cards_for_staff(staff))
+  pulls: sql.Rows<Pull> = """
+    select copy.id as copy_id, copy.barcode, copy.title_id, title.name as title, copy.status
+    from {access.copies_for_staff(staff)} join {access.titles()} on title.id = copy.title_id
+    where copy.branch_id = {id} and (
+      copy.status = 'set_aside' and not exists (
+        select 1 from {holds} where hold.copy_id = copy.id and hold.status in ('in_transit', 'ready'))
+      or copy.status = 'shelved' and exists (
+        select 1 from {holds} join {cards} on card.id = hold.card_id
+        where hold.title_id = copy.title_id and hold.status = 'waiting' and not hold.is_frozen
+          and (not copy.is_local_only or hold.pickup_branch_id = copy.home_branch_id)
+          and card.cap > (
+            select count(*) from {holds} other
+            where other.card_id = hold.card_id and other.status in ('in_transit', 'ready'))))
+    """
+  tx.page<Pull>(pulls, "copy_id", paging.page())
+}
