@@ -120,5 +120,12 @@ pub Migrations is db.Schema {
       "index_shelves",
       "create index copy_on_shelf on copy (branch_id, id) where status in ('shelved', 'set_aside')",
     ),
+    db.step(
+      "index_demand",
+      """
+        create index waiting_at_branch on hold (pickup_branch_id, title_id)
+          where status = 'waiting' and not is_frozen
+        """,
+    ),
   ]
 }

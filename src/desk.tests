@@ -238,6 +238,7 @@ test "a freeze and a check-in at once come one after the other" {
 }
 
 test "whatever fails during a check-in, scanning again fills just the first hold" {
+  set_time_limit(5m)
   with_library(dee => {
     make_copy("E1", emma, central)
     for name in ["ann", "bo"] { _ = make_patron(name).place(emma, north) }

@@ -11,7 +11,10 @@ import ./catalog { CopyStatus }
 
 pub fn add_routes(edit router: http.Router<Text>) {
   router.query("GET /branches/:id/pull-list", pull_list)
+  router.query("GET /branches/:id/demand", demand)
 }
+
+// ## The pull list
 
 data Pull is Json, Row {
   copy_id: Id<Copies>,
@@ -47,4 +50,41 @@ fn pull_list(
             where other.card_id = hold.card_id and other.status in ('in_transit', 'ready'))))
     """
   tx.page<Pull>(pulls, "copy_id", paging.page())
+}
+
+// ## Demand
+
+data Demand is Row {
+  title_id: Id<Titles>,
+  title: Text,
+  waiting_holds: Int,    // Those to be picked up at the branch, apart from frozen ones.
+  copies: Int,           // Those that can serve the branch, wherever they are now, unless lost.
+  holds_per_copy: F64?,  // None if there are no such copies.
+}
+
+Demand is Json { writes_null = true }
+
+// Titles with the most waiting holds per copy come first, and before them those that no copy can
+// serve. Ties go to the longer line, and then to the newer title.
+fn demand(
+  staff: Staff<Text>,
+  edit tx: Tx,
+  id: Id<Branches>,
+  paging: owned.Wanted<100>,
+) -> Page<Demand> {
+  catalog.check_branch_exists(edit tx, id)
+  titles: sql.Rows<Demand> = """
+    select line.title_id, title.name as title, line.waiting_holds, supply.copies,
+      line.waiting_holds::float8 / nullif(supply.copies, 0) as holds_per_copy
+    from (
+        select hold.title_id, count(*) as waiting_holds from {access.holds_for_staff(staff)}
+        where hold.pickup_branch_id = {id} and hold.status = 'waiting' and not hold.is_frozen
+        group by hold.title_id) line
+      join {access.titles()} on title.id = line.title_id
+      cross join lateral (
+        select count(*) as copies from {access.copies_for_staff(staff)}
+        where copy.title_id = line.title_id and copy.status <> 'lost'
+          and (not copy.is_local_only or copy.home_branch_id = {id})) supply
+    """
+  tx.page<Demand>(titles, "holds_per_copy desc, waiting_holds desc, title_id desc", paging.page())
 }

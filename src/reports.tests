@@ -1,5 +1,7 @@
 import server/scenarios
-import ./scene { central, emma, make_copy, make_patron, north, refusal, set_cap, with_library }
+import ./scene {
+  central, emma, make_copy, make_patron, make_title, north, south, refusal, set_cap, with_library,
+}
 
 with scenarios
 
@@ -39,10 +41,59 @@ test "a copy that's set aside for a hold that has ended is on the pull list unti
   })
 }
 
+test "demand counts a branch's active holds, and the copies that can serve it" {
+  with_library(dee => {
+    make_copy("E1", emma, south)
+    make_copy("L1", emma, north, is_local_only: true)
+    make_copy("L2", emma, central, is_local_only: true)
+    make_copy("gone", emma, north)
+    expect dee.report_loss("gone").status() == 204
+
+    patrons = List.filled_by(5, i => make_patron("patron {i}"))
+    line = patrons.map(patron => patron.place(emma, north))
+    _ = make_patron("elsewhere").place(emma, south)
+    expect dee.check_in("E1", south) == "send to North for hold {line[0]}"
+    patrons[1].set_frozen(line[1], true)
+    set_cap(patrons[2], 0)
+
+    expect dee.client.get("/branches/{north}/demand").json_at("items")
+      == `[{"title_id":1,"title":"Emma","waiting_holds":3,"copies":2,"holds_per_copy":1.5}]`
+    expect dee.client.get("/branches/{south}/demand").int_at("items.0.copies") == 1
+    expect dee.client.get("/branches/{central}/demand").int_at("items.size") == 0
+  })
+}
+
+test "demand ranks titles by holds per copy, across pages" {
+  with_library(dee => {
+    patrons = List.filled_by(4, i => make_patron("patron {i}"))
+    for (name, holds, copies) in [
+      ("third", 1, 3),
+      ("none 2", 2, 0),
+      ("two of 4", 4, 2),
+      ("three", 3, 1),
+      ("none 1", 1, 0),
+      ("two of 2", 2, 1),
+      ("newer third", 1, 3),
+    ] {
+      title = make_title(name)
+      for i in 0..holds { _ = patrons[i].place(title, north) }
+      for i in 0..copies { make_copy("{name} {i}", title, central) }
+    }
+
+    var after = ""
+    for name in ["none 2", "none 1", "three", "two of 4", "two of 2", "newer third", "third"] {
+      page = dee.client.get("/branches/{north}/demand?limit=1&after={after}")
+      expect page.text_at("items.0.title") == name
+      expect (page.json_at("items.0.holds_per_copy") == "null") == name.starts_with("none")
+      if name != "third" { after = page.text_at("next") }
+    }
+  })
+}
+
 test "a report needs staff and a known branch" {
   with_library(dee => {
     ann = make_patron("ann")
-    for report in ["pull-list"] {
+    for report in ["pull-list", "demand"] {
       expect ann.client.get("/branches/{central}/{report}").status() == 403
       expect refusal(dee.client.get("/branches/99/{report}")) == "404 unknown_branch"
     }
