@@ -1,0 +1,221 @@
+// Compares the server with a plain model of the library, which shares no code with it.
+import json
+import server/scenarios { day, move_clock, wait }
+import ./scene { Person, branch_names, make_copy, make_patron, make_title, set_cap, with_library }
+
+with scenarios
+
+// The world is small, so that steps often meet.
+type BranchId = Int where 1 <= it <= 3
+type TitleId = Int where 1 <= it <= 2
+type Who = Int where 0 <= it < 4
+type WhichCopy = Int where 0 <= it < 5
+type Cap = Int where 0 <= it <= 2
+
+type Step =
+  | place(Who, TitleId, BranchId)
+  | toggle_freeze(Who, TitleId)
+  | move_pickup(Who, TitleId, BranchId)
+  | cancel(Who, TitleId)
+  | change_cap(Who, Cap)
+  | check_in(WhichCopy, BranchId)
+  | check_out(WhichCopy, BranchId, Who)
+  | lose(WhichCopy)
+  | pass_four_days
+
+data Book { title: Int, home: Int, is_local: Bool, at: Int, status: Text = "shelved" }
+
+data Request {
+  who: Int,
+  title: Int,
+  pickup: Int,
+  status: Text = "waiting",
+  is_frozen: Bool = false,
+  book: Int? = none,  // Only while it's assigned.
+  days_ready: Int = 0,
+}
+
+// Requests are in the order that they were made, and a hold's id is its position plus one.
+data Model { books: List<Book>, caps: List<Int>, requests: List<Request> = [] }
+
+fn Request.end(edit self, status: Str) {
+  self = Request { who: @who, title: @title, pickup: @pickup, status }
+}
+
+fn Model.open_request(self, who: Int, title: Int) -> Int? {
+  @requests.find_where(request => {
+    request.who == who
+      and request.title == title
+      and (request.status == "waiting" or request.book is not none)
+  })
+}
+
+fn Model.holder(self, book: Int) -> Int? { @requests.find_where(request => request.book == book) }
+
+fn Model.entitled(self, book: Int) -> Int? {
+  if @holder(book) is some(at) { return at }
+  for at, request in @requests {
+    if request.title != @books[book].title or request.status != "waiting" { continue }
+    if request.is_frozen { continue }
+    if @books[book].is_local and request.pickup != @books[book].home { continue }
+    has = @requests.count(other => other.who == request.who and other.book is not none)
+    if has < @caps[request.who] { return at }
+  }
+
+  none
+}
+
+fn Model.check_in(edit self, book: Int, here: Int) -> Text {
+  found = @entitled(book)
+  to = if found is some(at) { @requests[at].pickup } else { @books[book].home }
+  (name, is_here) = (branch_names[to - 1], to == here)
+  @books[book].at = to
+  @books[book].status = "in_transit"
+  at = found else {
+    if is_here { @books[book].status = "shelved" }
+    return if is_here { "reshelve at {name}" } else { "send to {name}" }
+  }
+
+  edit request = @requests[at]
+  request.book = book
+  if not is_here {
+    request.status = "in_transit"
+    request.days_ready = 0
+    return "send to {name} for hold {at + 1}"
+  }
+
+  request.status = "ready"
+  @books[book].status = "set_aside"
+  "set_aside at {name} for hold {at + 1}"
+}
+
+fn Model.check_out(edit self, book: Int, here: Int, who: Int) -> Int {
+  if @books[book].status == "on_loan" { return 409 }
+  if @books[book].is_local and here != @books[book].home { return 409 }
+  if @entitled(book) is some(at) {
+    if @requests[at].who != who { return 409 }
+    @requests[at].end("collected")
+  }
+
+  @books[book].status = "on_loan"
+  200
+}
+
+// Takes the step in both, and compares their answers.
+fn Model.take_step(edit self, step: Step, dee: Person, patrons: [Person]) {
+  match step {
+    :place(who, title, pickup) => if @open_request(who, title) is none {
+      @requests.push(Request { who, title, pickup })
+      expect patrons[who].place(title, pickup) == @requests.size
+    }
+    :toggle_freeze(who, title) => if @open_request(who, title) is some(at) {
+      edit request = @requests[at]
+      body = json.object().put("is_frozen", not request.is_frozen).finish()
+      status = patrons[who].client.patch("/holds/{at + 1}", body).status()
+      expect status == if request.book is none { 200 } else { 409 }
+      if request.book is none { request.is_frozen = not request.is_frozen }
+    }
+    :move_pickup(who, title, pickup) => if @open_request(who, title) is some(at) {
+      body = json.object().put("pickup_branch_id", pickup).finish()
+      status = patrons[who].client.patch("/holds/{at + 1}", body).status()
+      expect status == if @requests[at].book is none { 200 } else { 409 }
+      if @requests[at].book is none { @requests[at].pickup = pickup }
+    }
+    :cancel(who, title) => if @open_request(who, title) is some(at) {
+      expect patrons[who].client.delete("/holds/{at + 1}").status() == 204
+      @requests[at].end("canceled")
+    }
+    :change_cap(who, cap) => {
+      set_cap(patrons[who], cap)
+      @caps[who] = cap
+    }
+    :check_in(book, here) => expect dee.check_in("{book}", here) == @check_in(book, here)
+    :check_out(book, here, who) => {
+      expect dee.check_out("{book}", here, patrons[who].id).status() == @check_out(book, here, who)
+    }
+    :lose(book) => {
+      expect dee.report_loss("{book}").status() == 204
+      @books[book].status = "lost"
+      if @holder(book) is some(at) { @requests[at].end("waiting") }
+    }
+    :pass_four_days => {
+      move_clock(day * 4)
+      wait(3s)
+      for edit request in @requests {
+        if request.status == "ready" { request.days_ready += 4 }
+        if request.days_ready >= 7 { request.end("expired") }
+      }
+    }
+  }
+}
+
+fn Model.compare_lists(self, dee: Person, branch: Int) {
+  holds = dee.client.get("/holds")
+  for at, request in @requests { expect holds.text_at("items.{at}.status") == request.status }
+
+  var pulls = List<Text>()
+  for number, book in @books {
+    is_wanted = book.status == "shelved" and @entitled(number) is not none
+    is_left = book.status == "set_aside" and @holder(number) is none
+    if book.at == branch and (is_wanted or is_left) { pulls.push("{number}") }
+  }
+
+  expect dee.pull_list(branch) == pulls
+
+  // Each is a title, its waiting holds and its copies.
+  var demand = List<(Int, Int, Int)>()
+  for title in [2, 1] {
+    waiting = @requests.count(request => {
+      request.title == title
+        and request.pickup == branch
+        and request.status == "waiting"
+        and not request.is_frozen
+    })
+
+    copies = @books.count(book => {
+      book.title == title and book.status != "lost" and (book.home == branch or not book.is_local)
+    })
+
+    if waiting > 0 { demand.push((title, waiting, copies)) }
+  }
+
+  demand.sort_with((a, b) => (a.1 * b.2, a.1) > (b.1 * a.2, b.1))
+  page = dee.client.get("/branches/{branch}/demand")
+  expect demand == List.filled_by(
+    page.int_at("items.size"),
+    i => (
+      page.int_at("items.{i}.title_id"),
+      page.int_at("items.{i}.waiting_holds"),
+      page.int_at("items.{i}.copies"),
+    ),
+  )
+}
+
+// Each round also places a hold and checks a copy in, so that there are lines to get wrong.
+data Round { who: Who, title: TitleId, pickup: BranchId, step: Step, book: WhichCopy, at: BranchId }
+type Rounds = List<Round> where it.size <= 16
+
+test "the server agrees with a plain model of the library" (rounds: Rounds) {
+  set_time_limit(5m)
+  with_library(dee => {
+    _ = make_title("Dune")
+    var model = Model {
+      caps: [1, 1, 2, 2],
+      books: [(1, 1, false), (1, 2, true), (1, 3, false), (2, 1, true), (2, 2, false)].map(
+        ((title, home, is_local)) => Book { title, home, is_local, at: home }
+      ),
+    }
+
+    for number, book in model.books { make_copy("{number}", book.title, book.home, book.is_local) }
+    patrons = List.filled_by(4, who => make_patron("patron {who}", model.caps[who]))
+
+    for round in rounds {
+      model.take_step(:place(round.who, round.title, round.pickup), dee, patrons)
+      model.take_step(round.step, dee, patrons)
+      model.compare_lists(dee, round.at)
+      model.take_step(:check_in(round.book, round.at), dee, patrons)
+    }
+
+    for branch in 1..=3 { model.compare_lists(dee, branch) }
+  })
+}
