@@ -1,0 +1,64 @@
+#!/usr/bin/env python3
+"""Sixteen desks on two real servers check in copies of a few titles that everyone wants."""
+import random
+import time
+from collections import Counter
+from concurrent.futures import ThreadPoolExecutor
+
+from service import call, servers
+
+BRANCHES, TITLES, COPIES_PER_TITLE, PATRONS, CAP = 3, 4, 30, 80, 2
+rng = random.Random(1)
+
+
+def add_patron(number):
+    card = call("POST", "/accounts", {"name": f"patron {number}", "role": "patron"})["id"]
+    call("PUT", f"/cards/{card}", {"cap": CAP})
+    return call("POST", f"/accounts/{card}/token", {})["token"]
+
+
+def together(requests):
+    """Sends each (path, body, token), to the two servers in turn."""
+    def send(number):
+        path, body, *token = requests[number]
+        return call("POST", path, body, *token, server=number % 2)
+
+    started = time.monotonic()
+    with ThreadPoolExecutor(16) as pool:
+        replies = list(pool.map(send, range(len(requests))))
+    print(f"{len(requests)} of {requests[0][0]} took {time.monotonic() - started:.1f} s")
+    return replies
+
+
+with servers(2):
+    branches = [call("POST", "/branches", {"name": f"branch {n}"})["id"] for n in range(BRANCHES)]
+    titles = [call("POST", "/titles", {"name": f"title {n}"})["id"] for n in range(TITLES)]
+    copies = [
+        call("POST", "/copies", {"barcode": f"{title}-{n}", "title_id": title, "home_branch_id": 1})
+        for title in titles for n in range(COPIES_PER_TITLE)
+    ]
+    tokens = [add_patron(n) for n in range(PATRONS)]
+    placed = together([
+        ("/holds", {"title_id": title, "pickup_branch_id": rng.choice(branches)}, token)
+        for token in tokens for title in titles
+    ])
+
+    # Each copy is scanned twice at once, on different servers.
+    rng.shuffle(copies)
+    slips = together([
+        ("/check-ins", {"barcode": copy["barcode"], "branch_id": 1})
+        for copy in copies for _ in range(2)
+    ])
+    assert slips[0::2] == slips[1::2], "two scans of a copy got different answers"
+    promised = {slip["hold"]["id"]: slip["hold"] for slip in slips}
+    assert len(promised) == len(copies), "a hold was filled twice"
+
+    holds = [call("GET", f"/holds/{hold['id']}") for hold in placed]
+    assert {hold["id"]: hold for hold in holds if hold["status"] != "waiting"} == promised
+    assigned = Counter(hold["card_id"] for hold in promised.values())
+    assert max(assigned.values()) == CAP, "a card went over its cap"
+
+    last_filled = {hold["title_id"]: id for id, hold in sorted(promised.items())}
+    for hold in holds:
+        if hold["status"] == "waiting" and hold["id"] < last_filled[hold["title_id"]]:
+            assert assigned[hold["card_id"]] == CAP, f"hold {hold['id']} was wrongly passed over"
