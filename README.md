@@ -1,3 +1,72 @@
 # holds
 
-An HTTP service on Postgres that gives each returned library copy to the earliest eligible hold, across several branches.
+An HTTP service on Postgres that gives each returned library copy to the earliest eligible hold, across several branches. Patrons place holds and choose where to pick up. Staff check a copy in, and are told to set it aside, send it to another branch or reshelve it.
+
+A hold is passed over, and keeps its place, while it's frozen, while its card is at its cap on assigned copies, or if the copy is local-only and the pickup is at another branch. A copy stays set aside for 7 days. Then its hold expires, and the copy goes on the branch's pull list, to be checked in for the next in line. NOTES.md has the smaller rules and the open questions.
+
+## Running it
+
+It needs Postgres 14 or later. Build it with `stet build`, and then:
+
+    export ADMIN_TOKEN=$(openssl rand -hex 16)
+    kit/bin/with-database tmp/main
+
+That serves http://127.0.0.1:8080 on a development database. To use your own, set `DATABASE_URL` and run `tmp/main` by itself. It makes its tables, and several servers can share them. `HOST` and `PORT` say where it listens, and `HOSTS` lists the names that it answers to. `ADMIN_TOKEN` signs in the first administrator.
+
+In another shell with the same `ADMIN_TOKEN`:
+
+    as() { token=$1 path=$2; shift 2; curl -s -w '\n' -H "Authorization: Bearer $token" "127.0.0.1:8080$path" "$@"; }
+    as $ADMIN_TOKEN /branches --json '{"name": "Central"}'
+    as $ADMIN_TOKEN /branches --json '{"name": "North"}'
+    as $ADMIN_TOKEN /titles --json '{"name": "Emma"}'
+    as $ADMIN_TOKEN /copies --json '{"barcode": "E1", "title_id": 1, "home_branch_id": 1}'
+    as $ADMIN_TOKEN /accounts --json '{"name": "Ann", "role": "patron"}'
+    as $ADMIN_TOKEN /cards/2 -X PUT --json '{"cap": 3}'
+    ANN=$(as $ADMIN_TOKEN /accounts/2/token -X POST | cut -d'"' -f4)
+
+    as $ANN /holds --json '{"title_id": 1, "pickup_branch_id": 2}'
+    as $ADMIN_TOKEN /branches/2/demand
+    as $ADMIN_TOKEN /check-ins --json '{"barcode": "E1", "branch_id": 1}'   # "action":"send"
+    as $ADMIN_TOKEN /check-ins --json '{"barcode": "E1", "branch_id": 2}'   # "action":"set_aside"
+    as $ADMIN_TOKEN /check-outs --json '{"barcode": "E1", "branch_id": 2, "card_id": 2}'
+
+## Routes
+
+The roles are `patron`, `desk` and `admin`, and each may do all that the one before it may.
+
+| Route | Role | What it does |
+|-|-|-|
+| `GET /branches`, `GET /titles?search=` | patron | Lists them |
+| `GET /cards/:id` | patron | Shows a card's `cap`. Staff see anyone's |
+| `POST /holds` | patron | Places a hold, from `title_id` and `pickup_branch_id` |
+| `GET /holds?card_id=&title_id=&status=`, `GET /holds/:id` | patron | Shows your holds, earliest first. Staff see everyone's |
+| `PATCH /holds/:id` | patron | Sets `is_frozen` or `pickup_branch_id` on your waiting hold |
+| `DELETE /holds/:id` | patron | Cancels your hold |
+| `POST /check-ins` | desk | Takes `barcode` and `branch_id`. Answers with an `action` (`set_aside`, `send` or `reshelve`), the `branch_id` where the copy ends up, and its `hold` if it has one |
+| `POST /check-outs` | desk | Lends a copy, from `barcode`, `branch_id` and `card_id`, unless it's due to someone else. Answers with the `hold` that was collected, if any |
+| `POST /losses` | desk | Marks the copy with this `barcode` as lost until it's next scanned. Its hold goes back to its place in line |
+| `GET /branches/:id/pull-list` | desk | Lists the copies to fetch and check in: shelved ones that a hold could have, and set-aside ones whose hold has ended |
+| `GET /branches/:id/demand` | desk | Ranks titles by the holds waiting at the branch per copy able to serve it. Those with no such copy come first, with a null `holds_per_copy` |
+| `GET /copies?title_id=`, `GET /accounts` | desk | Lists them |
+| `POST /branches`, `POST /titles` | admin | Adds one, from its `name` |
+| `POST /copies` | admin | Adds one, from `barcode`, `title_id`, `home_branch_id` and, optionally, `is_local_only` |
+| `POST /accounts` | admin | Adds one, from `name` and `role` |
+| `POST /accounts/:id/token` | admin | Issues a `token`, which ends the account's last one |
+| `PUT /cards/:id` | admin | Gives the account with this id a card, or changes its `cap` |
+| `GET /healthz` | anyone | Says whether the server is up |
+
+A hold's `status` goes from `waiting`, by `in_transit` if need be, to `ready`, and ends as `collected`, `canceled` or `expired`. A list has up to 100 `items`, and a `next` to pass as `?after=` if there are more. A write that repeats an `Idempotency-Key` header gets its first reply, apart from issuing a token. A refusal is JSON with an `error`, and often a `code`.
+
+## How sure it is
+
+**Proved,** of the functions that decide (src/queue.stet and `Hold.filled`):
+- Of the holds that it's given, the earliest eligible one gets the copy, and the copy goes to nobody only if none is eligible. A frozen hold or a card at its cap is never chosen.
+- A copy is routed to its hold's pickup branch, or else home, and is sent only if it isn't there yet. A local-only copy that has no hold yet is routed home, whoever is waiting.
+- A hold is ready, and has a deadline, just when its copy is checked in at the pickup branch. Scanning it there again doesn't move the deadline.
+- A loan is refused if the copy is due to another card, or is local-only and away from home.
+
+Reading the line and each card's count from the database, and saving these decisions, are only tested.
+
+**Checked by the database on every write** (src/database.stet): a hold has one copy and a copy one hold, a hold keeps its place and stays ended, no frozen hold or card at its cap is assigned a copy, and a local-only copy is never recorded anywhere but at home. Transactions are serializable, which is what makes simultaneous check-ins take turns.
+
+**Only tested:** sign-in and roles, that patrons are kept apart, expiry, lost copies, the pull list and the demand report. The tests compare the server with a plain model on generated steps, race check-ins in a simulation and across two real servers, and crash one partway through. A script runs it with 400,000 copies and 150,000 holds. There a check-in took 6 ms, or 0.3 s if it had to pass over 50,000 holds, and a report took 0.1 s or less.
