@@ -88,8 +88,7 @@ data Loss is Json { barcode: Barcode }
 fn report_loss(staff: Staff<Text>, edit tx: Tx, loss: Loss) {
   item = find_copy(edit tx, staff, loss.barcode)
   if assigned_hold(edit tx, staff, item) is some(hold) {
-    waiting = Hold { ..hold, status: :waiting, copy_id: none, collect_by: none }
-    tx.save(access.holds_for_staff(staff), hold, waiting)
+    tx.save(access.holds_for_staff(staff), hold, hold.back_in_line())
   }
 
   tx.save(access.copies_for_staff(staff), item, Item { ..item, status: :lost })

@@ -108,16 +108,31 @@ fn cancel_hold(patron: Patron, edit tx: Tx, id: Int) {
   }
 }
 
+// ## How a hold moves on
+
+// Whether two holds have the same place in line, patron, title and pickup branch.
+pub spec fn is_same_request(a: Hold, b: Hold) -> Bool {
+  a.id == b.id
+    and a.placed_at == b.placed_at
+    and a.card_id == b.card_id
+    and a.title_id == b.title_id
+    and a.pickup_branch_id == b.pickup_branch_id
+}
+
 // How long a copy stays set aside.
 const pickup_window = 168h
 
 // The hold once its copy has been checked in at `here`.
 pub fn Hold.filled(self, copy_id: Id<Copies>, here: Id<Branches>, now: Moment) -> Hold {
-  claim result.id == @id and result.copy_id == some(copy_id)
+  claim is_same_request(result, self) and result.is_frozen == @is_frozen
+  claim result.copy_id == some(copy_id)
 
   // A patron is only told to come if the copy is there, and only then does their time run.
   claim result.status == if here == @pickup_branch_id { HoldStatus.ready } else { :in_transit }
   claim (result.collect_by is not none) == (result.status == :ready)
+
+  // They get seven whole days from when it's set aside, and no more.
+  claim if result.status == :ready and @collect_by is none { result.collect_by == now + 24h * 7 }
 
   // Scanning a copy again doesn't move its deadline.
   claim if result.status == :ready and @collect_by is not none { result.collect_by == @collect_by }
@@ -130,5 +145,23 @@ pub fn Hold.filled(self, copy_id: Id<Copies>, here: Id<Branches>, now: Moment) -
 }
 
 pub fn Hold.ended(self, status: HoldStatus) -> Hold {
+  proved require status is :collected | :canceled | :expired
+  claim is_same_request(result, self) and result.copy_id == @copy_id
+  claim result.status == status and not result.is_frozen
+
+  // With no deadline, it can't go on to expire.
+  claim result.collect_by is none
+
   Hold { ..self, status, is_frozen: false, collect_by: none }
+}
+
+// The hold once its copy has been lost.
+pub fn Hold.back_in_line(self) -> Hold {
+  claim is_same_request(result, self) and result.is_frozen == @is_frozen
+  claim result.status == :waiting and result.copy_id is none
+
+  // Its next copy doesn't get what was left of this one's week.
+  claim result.collect_by is none
+
+  Hold { ..self, status: :waiting, copy_id: none, collect_by: none }
 }

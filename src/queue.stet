@@ -91,12 +91,21 @@ pub table Refusal  | message: error.Sentence {
 
 // `held_for` is the card of the hold that gets the copy, if one does.
 pub fn refusal_to_lend(item: Item, here: Id<Branches>, card_id: Int, held_for: Int?) -> Refusal? {
-  claim if held_for is some(holder) and holder != card_id { result is not none }
-  claim if item.is_local_only and here != item.home_branch_id { result is not none }
+  spec is_out = item.status == :on_loan
+  spec is_away = item.is_local_only and here != item.home_branch_id
+  spec is_anothers = held_for is not none and held_for != some(card_id)
 
-  // A patron can always collect their own copy at its home, or anywhere if it travels.
-  claim if held_for == some(card_id) and item.status != :on_loan {
-    if here == item.home_branch_id or not item.is_local_only { result is none }
+  // Nobody takes a copy that's out, away from the home that it's tied to, or due to someone else.
+  claim if is_out or is_away or is_anothers { result is not none }
+
+  // Nobody is refused for a reason that isn't true. So a patron can always collect their own copy,
+  // and a walk-in can have one that no hold wants.
+  claim if result is some(refusal) {
+    match refusal {
+      :already_on_loan => is_out
+      :local_only => is_away
+      :held_for_another => is_anothers
+    }
   }
 
   if item.status == :on_loan { return :already_on_loan }
