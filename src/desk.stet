@@ -28,6 +28,28 @@ data Slip is Json { action: Action, branch_id: Id<Branches>, hold: Hold? }
 // Staff check a copy in whenever it reaches them: from a patron, a van or a shelf. Doing so twice
 // is harmless.
 fn check_in(staff: Staff<Text>, edit tx: Tx, scan: CheckIn) -> Slip {
+  // The slip is for the hold that was found for the scanned copy, and for none only if none was.
+  claim if succeeds {
+    any hold_for(_, _, item) returned found {
+      match found {
+        some(hold) => result.hold is some(filled)
+          and holds.is_same_request(filled, hold)
+          and filled.copy_id == some(item.id)
+          and result.branch_id == hold.pickup_branch_id
+        none => result.hold is none and result.branch_id == item.home_branch_id
+      }
+    }
+  }
+
+  // Staff are told to set a copy aside just when its patron is told to come.
+  claim if succeeds {
+    (result.action == :set_aside) == (result.hold?.status == some(:ready))
+  }
+
+  claim if succeeds {
+    (result.action == :send) == (result.branch_id != scan.branch_id)
+  }
+
   item = find_copy(edit tx, staff, scan.barcode)
   catalog.check_branch_exists(edit tx, scan.branch_id)
   found = hold_for(edit tx, staff, item)
@@ -58,6 +80,22 @@ data Loan is Json { hold: Hold? }
 // This asks whose the copy is just as a check-in does, so nobody gets ahead of the line by taking a
 // copy from a shelf.
 fn check_out(staff: Staff<Text>, edit tx: Tx, scan: CheckOut) -> Loan {
+  // The borrower takes nobody else's copy, and their own hold is collected if it was due this one.
+  claim if succeeds {
+    any hold_for(_, _, item) returned found {
+      item.status != :on_loan
+        and (not item.is_local_only or scan.branch_id == item.home_branch_id)
+        and match found {
+          some(hold) => hold.card_id == scan.card_id
+            and result.hold is some(collected)
+            and holds.is_same_request(collected, hold)
+            and collected.status == :collected
+            and collected.copy_id == some(item.id)
+          none => result.hold is none
+        }
+    }
+  }
+
   item = find_copy(edit tx, staff, scan.barcode)
   catalog.check_branch_exists(edit tx, scan.branch_id)
   if tx.one<Int>("select id from {access.cards_for_staff(staff)} where id = {scan.card_id}")
