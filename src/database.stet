@@ -127,5 +127,21 @@ pub Migrations is db.Schema {
           where status = 'waiting' and not is_frozen
         """,
     ),
+    db.step(
+      "index_holds_by_copy",
+      "create index concurrently if not exists hold_by_copy on hold (copy_id) where copy_id is not null",
+    ),
+    // With `local_copy_stays_home`, this also keeps a local-only copy from a hold that's picked up
+    // away from its home.
+    db_rules.always(
+      "assigned_copy_is_with_its_hold",
+      "hold",
+      """
+        hold.status not in ('in_transit', 'ready') or exists (
+          select 1 from copy
+          where copy.id = hold.copy_id and copy.branch_id = hold.pickup_branch_id
+            and copy.status = case hold.status when 'ready' then 'set_aside' else 'in_transit' end)
+        """,
+    ),
   ]
 }

@@ -3,15 +3,37 @@ import sql
 import server/db { Db }
 import server/scenarios
 import server/test_db
-import ./scene { central, emma, make_copy, make_patron, make_title, with_library }
+import ./scene { central, emma, make_copy, make_patron, make_title, north, with_library }
 
 with scenarios
 
-fn is_accepted(statement: sql.Statement) -> Bool {
+// Sends the statements as one transaction, and returns "saved" or the name of the rule that refused
+// it. The name matters, since one rule could otherwise hide that another had stopped working.
+fn outcome(statements: [sql.Statement]) -> Text {
   with db.Pool = db.new_pool(), Db = test_db.of_scene() {
-    _ = db.execute(statement) catch _ { return false }
-    true
+    db.transaction(tx => {
+      for statement in statements { tx.execute(statement) }
+    }) catch e {
+      return match e.cause {
+        :constraint(name) | :duplicate(name) | :foreign_key(name) => "{name}"
+        else => "{e.detail()}".trim_prefix("it broke the rule ")
+      }
+    }
+
+    "saved"
   }
+}
+
+// Assigns a copy to a hold as a check-in does, but without asking whose turn it is.
+fn send(copy_id: Int, hold_id: Int) -> Text {
+  outcome([
+    "update hold set status = 'in_transit', copy_id = {copy_id} where id = {hold_id}",
+    """
+      update copy set status = 'in_transit',
+        branch_id = (select pickup_branch_id from hold where id = {hold_id})
+      where id = {copy_id}
+      """,
+  ])
 }
 
 test "the database refuses a write that breaks a rule" {
@@ -25,23 +47,59 @@ test "the database refuses a write that breaks a rule" {
     expect dee.check_in("E1", central) == "set_aside at Central for hold 1"
 
     // A second copy for a hold, a second hold for a copy, and a copy of the wrong title.
-    expect not is_accepted("update hold set copy_id = 2 where id = 1")
-    expect not is_accepted("update hold set status = 'in_transit', copy_id = 1 where id = 2")
-    expect not is_accepted("update hold set status = 'in_transit', copy_id = 3 where id = 2")
+    expect outcome(["update hold set copy_id = 2 where id = 1"]) == "hold_is_filled_once"
+    expect send(copy_id: 1, hold_id: 2) == "one_hold_per_copy"
+    expect send(copy_id: 3, hold_id: 2) == "copy_is_of_title"
 
     // A card over its cap, a local-only copy away from home, and a hold that loses its place.
-    expect not is_accepted("update hold set status = 'in_transit', copy_id = 3 where id = 3")
-    expect not is_accepted("update copy set branch_id = 2 where id = 2")
-    expect not is_accepted("update hold set id = 9 where id = 2")
+    expect send(copy_id: 3, hold_id: 3) == "card_stays_within_cap"
+    expect outcome(["update copy set branch_id = 2 where id = 2"]) == "local_copy_stays_home"
+    expect outcome(["update hold set id = 9 where id = 2"]) == "hold_keeps_its_place"
 
     // A frozen hold can't be filled, though the same write is fine once it's unfrozen.
     bo.set_frozen(2, true)
-    expect not is_accepted("update hold set status = 'in_transit', copy_id = 2 where id = 2")
+    expect send(copy_id: 2, hold_id: 2) == "frozen_hold_waits"
     bo.set_frozen(2, false)
-    expect is_accepted("update hold set status = 'in_transit', copy_id = 2 where id = 2")
+    expect send(copy_id: 2, hold_id: 2) == "saved"
 
     // A hold that has ended can't come back.
     expect bo.client.delete("/holds/2").status() == 204
-    expect not is_accepted("update hold set status = 'waiting', copy_id = null where id = 2")
+    expect outcome(["update hold set status = 'waiting', copy_id = null where id = 2"])
+      == "hold_is_filled_once"
+  })
+}
+
+// ## A copy and its hold
+
+const tie: Str = "assigned_copy_is_with_its_hold"
+
+test "an assigned copy is set aside at its hold's branch, or on its way there" {
+  with_library(dee => {
+    make_copy("E1", emma, central)
+    _ = make_patron("ann").place(emma, north)
+    for (here, agreed) in [(central, "in_transit"), (north, "set_aside")] {
+      expect dee.try_check_in("E1", here).int_at("hold.id") == 1
+      for status in ["shelved", "in_transit", "set_aside", "on_loan", "lost"] {
+        expect outcome(["update copy set status = {status}"])
+          == if status == agreed { "saved" } else { tie }
+      }
+
+      expect outcome(["update copy set branch_id = {central}"]) == tie
+      expect outcome(["update hold set pickup_branch_id = {central}"]) == tie
+    }
+
+    expect outcome(["update hold set status = 'in_transit', collect_by = null"]) == tie
+  })
+}
+
+test "a local-only copy can't be assigned to a hold that's picked up away from its home" {
+  with_library(_ => {
+    make_copy("L1", emma, central, is_local_only: true)
+    _ = make_patron("ann").place(emma, north)
+    expect send(copy_id: 1, hold_id: 1) == "local_copy_stays_home"
+    expect outcome([
+      "update hold set status = 'in_transit', copy_id = 1",
+      "update copy set status = 'in_transit'",
+    ]) == tie
   })
 }
