@@ -1,4 +1,5 @@
 // The tables, and the rules that the database itself keeps, whichever route or job writes.
+import sql
 import server/db
 import server/db_rules
 import server/idempotency_sql
@@ -143,5 +144,70 @@ pub Migrations is db.Schema {
             and copy.status = case hold.status when 'ready' then 'set_aside' else 'in_transit' end)
         """,
     ),
+    db.step("keep_the_line", keep_the_line),
   ]
 }
+
+// Refuses a commit that gives a copy to a hold that must wait, or that passes over one that
+// needn't. It's a second opinion on queue.stet and on the statements that feed it, so it shares
+// nothing with them.
+//
+// These are plain triggers, because server/db_rules can't tie the cards of earlier holds to the row
+// that changed, and so would have every check-in in the library take turns. They rely on
+// serializable transactions instead, as the handlers do. They raise db_rules' code, so that a
+// request gets 500 and the log names the rule. Postgres runs triggers in order of name, which puts
+// these after db_rules' own.
+const keep_the_line: Sql = """
+  create function is_eligible(asking hold, item copy) returns boolean language plpgsql stable as $$
+  begin
+    if asking.is_frozen or (item.is_local_only and asking.pickup_branch_id <> item.home_branch_id)
+    then
+      return false;
+    end if;
+    return (select cap from card where card.id = asking.card_id) > (
+      select count(*) from hold
+      where card_id = asking.card_id and id <> asking.id and status in ('in_transit', 'ready'));
+  end $$;
+
+  create function verify_filled_hold() returns trigger language plpgsql as $$
+  declare
+    item copy := (select copy from copy where id = new.copy_id);
+  begin
+    if old.is_frozen or not is_eligible(new, item) then
+      raise sqlstate '23R01' using constraint = 'filled_hold_was_eligible';
+    elsif exists (
+      select 1 from hold
+      where title_id = new.title_id and status = 'waiting' and id < new.id
+        and not is_frozen and is_eligible(hold, item))
+    then
+      raise sqlstate '23R01' using constraint = 'filled_hold_was_first';
+    end if;
+    return null;
+  end $$;
+
+  create constraint trigger verify_filled_hold after update on hold initially deferred
+    for each row when (old.copy_id is null and new.copy_id is not null)
+    execute function verify_filled_hold();
+
+  -- Rows with the same xmin were written together, so that hold was collected by this loan.
+  create function verify_free_copy() returns trigger language plpgsql as $$
+  begin
+    if not exists (
+      select 1 from hold
+      where copy_id = new.id
+        and (status in ('in_transit', 'ready') or (status = 'collected' and xmin = new.xmin)))
+      and exists (
+        select 1 from hold
+        where title_id = new.title_id and status = 'waiting'
+          and not is_frozen and is_eligible(hold, new))
+    then
+      raise sqlstate '23R01' using constraint = 'free_copy_is_unwanted';
+    end if;
+    return null;
+  end $$;
+
+  create constraint trigger verify_free_copy after update on copy initially deferred
+    for each row
+    when (new.status <> 'lost' and (new.status, new.branch_id) <> (old.status, old.branch_id))
+    execute function verify_free_copy()
+  """

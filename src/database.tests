@@ -103,3 +103,68 @@ test "a local-only copy can't be assigned to a hold that's picked up away from i
     ]) == tie
   })
 }
+
+// ## The line
+
+// Lends a copy as a check-out does, to a hold or to a walk-in, but without asking whose turn it is.
+fn lend(copy_id: Int, hold_id: Int?) -> Text {
+  outcome([
+    "update copy set status = 'on_loan' where id = {copy_id}",
+    """
+      update hold set status = 'collected', copy_id = {copy_id}, is_frozen = false, collect_by = null
+      where id = {hold_id}
+      """,
+  ])
+}
+
+// The ways in which copy 1, whose home is Central, could go past hold 1.
+type Passing = send_to_later_hold | lend_to_later_hold | lend_to_walk_in | reshelve | send_home
+
+fn pass_over(how: Passing) -> Text {
+  match how {
+    :send_to_later_hold => send(copy_id: 1, hold_id: 2)
+    :lend_to_later_hold => lend(copy_id: 1, hold_id: 2)
+    :lend_to_walk_in => lend(copy_id: 1, hold_id: none)
+    :reshelve => outcome(["update copy set status = 'shelved' where id = 1"])
+    :send_home => outcome(["update copy set status = 'in_transit' where id = 1"])
+  }
+}
+
+type Excuse = frozen | at_cap | picks_up_away
+
+test "a hold is passed over only if it must wait, and then it can't be filled" {
+  (how, excuse) = (each(Passing.all), each(Excuse.all))
+  with_library(dee => {
+    (dune, ann) = (make_title("Dune"), make_patron("ann", cap: 1))
+    make_copy("L1", emma, central, is_local_only: true)
+    make_copy("D1", dune, central)
+    expect dee.report_loss("L1").status() == 204  // So that each way changes its status.
+    _ = ann.place(emma, central)
+    has_later_hold = how is :send_to_later_hold | :lend_to_later_hold
+    if has_later_hold { _ = make_patron("bo").place(emma, central) }
+    expect pass_over(how)
+      == if has_later_hold { "filled_hold_was_first" } else { "free_copy_is_unwanted" }
+
+    match excuse {
+      :frozen => ann.set_frozen(1, true)
+      :at_cap => expect send(copy_id: 2, hold_id: ann.place(dune, central)) == "saved"
+      :picks_up_away => {
+        expect ann.client.patch("/holds/1", `{"pickup_branch_id":2}`).status() == 200
+      }
+    }
+
+    expect lend(copy_id: 1, hold_id: 1) == "filled_hold_was_eligible"
+    expect pass_over(how) == "saved"
+  })
+}
+
+test "a hold that collected a copy in the past doesn't let a walk-in have it now" {
+  with_library(dee => {
+    make_copy("E1", emma, central)
+    _ = make_patron("ann").place(emma, central)
+    expect lend(copy_id: 1, hold_id: 1) == "saved"
+    expect dee.check_in("E1", central) == "reshelve at Central"
+    _ = make_patron("bo").place(emma, north)
+    expect lend(copy_id: 1, hold_id: none) == "free_copy_is_unwanted"
+  })
+}
