@@ -145,6 +145,19 @@ pub Migrations is db.Schema {
         """,
     ),
     db.step("keep_the_line", keep_the_line),
+    // Otherwise a hold could be added already filled, and miss the rules on filling one.
+    db_rules.on_insert("new_hold_waits", "hold", "new.status = 'waiting'"),
+    db_rules.on_delete(
+      "open_hold_is_kept",
+      "hold",
+      "old.status in ('collected', 'canceled', 'expired')",
+    ),
+    db_rules.on_update(
+      "only_ready_hold_expires",
+      "hold",
+      "new.status <> 'expired' or old.status = 'ready'",
+    ),
+    db.step("account_for_copies", account_for_copies),
   ]
 }
 
@@ -210,4 +223,24 @@ const keep_the_line: Sql = """
     for each row
     when (new.status <> 'lost' and (new.status, new.branch_id) <> (old.status, old.branch_id))
     execute function verify_free_copy()
+  """
+
+// A hold gives its copy back only if that's lost, and is collected only if that's lent. This is a
+// plain trigger too, so that it costs a check-in nothing.
+const account_for_copies: Sql = """
+  create function verify_released_copy() returns trigger language plpgsql as $$
+  declare
+    copy_status text := (select status from copy where id = coalesce(new.copy_id, old.copy_id));
+  begin
+    if new.status = 'collected' and copy_status <> 'on_loan' then
+      raise sqlstate '23R01' using constraint = 'collected_copy_is_on_loan';
+    elsif new.status <> 'collected' and copy_status <> 'lost' then
+      raise sqlstate '23R01' using constraint = 'only_lost_copy_is_taken_back';
+    end if;
+    return null;
+  end $$;
+
+  create constraint trigger verify_released_copy after update on hold initially deferred
+    for each row when (new.status = 'collected' or (old.copy_id is not null and new.copy_id is null))
+    execute function verify_released_copy()
   """

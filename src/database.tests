@@ -168,3 +168,39 @@ test "a hold that collected a copy in the past doesn't let a walk-in have it now
     expect lend(copy_id: 1, hold_id: none) == "free_copy_is_unwanted"
   })
 }
+
+// ## A hold's life
+
+test "a hold starts by waiting, and can't be deleted or expire while it waits" {
+  with_library(_ => {
+    make_copy("E1", emma, central)
+    ann = make_patron("ann")
+    expect outcome([
+      """
+        insert into hold (card_id, title_id, pickup_branch_id, status, copy_id)
+        values ({ann.id}, {emma}, {central}, 'in_transit', 1)
+        """,
+      "update copy set status = 'in_transit'",
+    ]) == "new_hold_waits"
+
+    hold_id = ann.place(emma, central)
+    expect outcome(["delete from hold"]) == "open_hold_is_kept"
+    expect outcome(["update hold set status = 'expired', copy_id = 1"]) == "only_ready_hold_expires"
+    expect send(1, hold_id) == "saved"
+    expect outcome(["update hold set status = 'expired'"]) == "only_ready_hold_expires"
+  })
+}
+
+test "a hold keeps its copy unless that's lost, and is collected only if that's lent" {
+  with_library(dee => {
+    for barcode in ["E1", "E2"] { make_copy(barcode, emma, central) }
+    _ = make_patron("ann").place(emma, north)
+    expect dee.check_in("E1", central) == "send to North for hold 1"
+    expect outcome(["update hold set status = 'collected'"]) == "collected_copy_is_on_loan"
+
+    // Going back to the line isn't a way to get a second copy.
+    back_in_line: sql.Statement = "update hold set status = 'waiting', copy_id = null"
+    expect outcome([back_in_line]) == "only_lost_copy_is_taken_back"
+    expect outcome([back_in_line, "update copy set status = 'lost' where id = 1"]) == "saved"
+  })
+}
