@@ -1,6 +1,7 @@
 // Compares the server with a plain model of the library, which shares no code with it.
 import json
 import server/scenarios { day, move_clock, wait }
+import server/test_db
 import ./scene { Person, branch_names, make_copy, make_patron, make_title, set_cap, with_library }
 
 with scenarios
@@ -12,7 +13,7 @@ type Who = Int where 0 <= it < 4
 type WhichCopy = Int where 0 <= it < 5
 type Cap = Int where 0 <= it <= 2
 
-type Step =
+pub type Step =
   | place(Who, TitleId, BranchId)
   | toggle_freeze(Who, TitleId)
   | move_pickup(Who, TitleId, BranchId)
@@ -23,9 +24,14 @@ type Step =
   | lose(WhichCopy)
   | pass_four_days
 
-data Book { title: Int, home: Int, is_local: Bool, at: Int, status: Text = "shelved" }
+// The answer to a step that isn't sent, such as canceling a hold that was never placed.
+const skipped: Str = "skipped"
 
-data Request {
+// ## The model
+
+pub data Book { title: Int, home: Int, is_local: Bool, at: Int, status: Text = "shelved" }
+
+pub data Request {
   who: Int,
   title: Int,
   pickup: Int,
@@ -36,7 +42,7 @@ data Request {
 }
 
 // Requests are in the order that they were made, and a hold's id is its position plus one.
-data Model { books: List<Book>, caps: List<Int>, requests: List<Request> = [] }
+pub data Model { books: List<Book>, caps: List<Int>, requests: List<Request> = [] }
 
 fn Request.end(edit self, status: Str) {
   self = Request { who: @who, title: @title, pickup: @pickup, status }
@@ -48,6 +54,10 @@ fn Model.open_request(self, who: Int, title: Int) -> Int? {
       and request.title == title
       and (request.status == "waiting" or request.book is not none)
   })
+}
+
+fn Model.last_request(self, who: Int, title: Int) -> Int? {
+  @requests.find_last_where(request => request.who == who and request.title == title)
 }
 
 fn Model.holder(self, book: Int) -> Int? { @requests.find_where(request => request.book == book) }
@@ -98,58 +108,131 @@ fn Model.check_out(edit self, book: Int, here: Int, who: Int) -> Int {
   }
 
   @books[book].status = "on_loan"
+  @books[book].at = here
   200
 }
 
-// Takes the step in both, and compares their answers.
-fn Model.take_step(edit self, step: Step, dee: Person, patrons: [Person]) {
+// Takes the step, and returns what the server should answer.
+pub fn Model.apply(edit self, step: Step) -> Text {
   match step {
-    :place(who, title, pickup) => if @open_request(who, title) is none {
+    :place(who, title, pickup) => {
+      if @open_request(who, title) is not none { return skipped }
       @requests.push(Request { who, title, pickup })
-      expect patrons[who].place(title, pickup) == @requests.size
+      return "hold {@requests.size}"
     }
-    :toggle_freeze(who, title) => if @open_request(who, title) is some(at) {
-      edit request = @requests[at]
-      body = json.object().put("is_frozen", not request.is_frozen).finish()
-      status = patrons[who].client.patch("/holds/{at + 1}", body).status()
-      expect status == if request.book is none { 200 } else { 409 }
-      if request.book is none { request.is_frozen = not request.is_frozen }
+    :toggle_freeze(who, title) => {
+      edit request = @requests[@last_request(who, title) else return skipped]
+      if request.status != "waiting" { return "409" }
+      request.is_frozen = not request.is_frozen
     }
-    :move_pickup(who, title, pickup) => if @open_request(who, title) is some(at) {
+    :move_pickup(who, title, pickup) => {
+      edit request = @requests[@last_request(who, title) else return skipped]
+      if request.status != "waiting" { return "409" }
+      request.pickup = pickup
+    }
+    :cancel(who, title) => {
+      edit request = @requests[@last_request(who, title) else return skipped]
+      if request.status is "collected" | "expired" { return "409" }
+      request.end("canceled")
+      return "204"
+    }
+    :change_cap(who, cap) => @caps[who] = cap
+    :check_in(book, here) => return @check_in(book, here)
+    :check_out(book, here, who) => return "{@check_out(book, here, who)}"
+    :lose(book) => {
+      @books[book].status = "lost"
+      if @holder(book) is some(at) { @requests[at].end("waiting") }
+      return "204"
+    }
+    :pass_four_days => for edit request in @requests {
+      if request.status == "ready" { request.days_ready += 4 }
+      if request.days_ready >= 7 { request.end("expired") }
+    }
+  }
+
+  "200"
+}
+
+// ## Driving the server
+
+pub data People { dee: Person, patrons: List<Person> }
+
+// Takes the step on the server, and returns its answer. The model only says which hold is meant.
+pub fn Model.send(self, step: Step, people: People) -> Text {
+  (dee, patrons) = (people.dee, people.patrons)
+  reply = match step {
+    :place(who, title, pickup) => {
+      if @open_request(who, title) is not none { return skipped }
+      return "hold {patrons[who].place(title, pickup)}"
+    }
+    :toggle_freeze(who, title) => {
+      at = @last_request(who, title) else return skipped
+      body = json.object().put("is_frozen", not @requests[at].is_frozen).finish()
+      patrons[who].client.patch("/holds/{at + 1}", body)
+    }
+    :move_pickup(who, title, pickup) => {
+      at = @last_request(who, title) else return skipped
       body = json.object().put("pickup_branch_id", pickup).finish()
-      status = patrons[who].client.patch("/holds/{at + 1}", body).status()
-      expect status == if @requests[at].book is none { 200 } else { 409 }
-      if @requests[at].book is none { @requests[at].pickup = pickup }
+      patrons[who].client.patch("/holds/{at + 1}", body)
     }
-    :cancel(who, title) => if @open_request(who, title) is some(at) {
-      expect patrons[who].client.delete("/holds/{at + 1}").status() == 204
-      @requests[at].end("canceled")
+    :cancel(who, title) => {
+      at = @last_request(who, title) else return skipped
+      patrons[who].client.delete("/holds/{at + 1}")
     }
     :change_cap(who, cap) => {
       set_cap(patrons[who], cap)
-      @caps[who] = cap
+      return "200"
     }
-    :check_in(book, here) => expect dee.check_in("{book}", here) == @check_in(book, here)
-    :check_out(book, here, who) => {
-      expect dee.check_out("{book}", here, patrons[who].id).status() == @check_out(book, here, who)
-    }
-    :lose(book) => {
-      expect dee.report_loss("{book}").status() == 204
-      @books[book].status = "lost"
-      if @holder(book) is some(at) { @requests[at].end("waiting") }
-    }
+    :check_in(book, here) => return dee.check_in("{book}", here)
+    :check_out(book, here, who) => dee.check_out("{book}", here, patrons[who].id)
+    :lose(book) => dee.report_loss("{book}")
     :pass_four_days => {
       move_clock(day * 4)
       wait(3s)
-      for edit request in @requests {
-        if request.status == "ready" { request.days_ready += 4 }
-        if request.days_ready >= 7 { request.end("expired") }
-      }
+      return "200"
     }
+  }
+
+  "{reply.status()}"
+}
+
+// Takes the step in both, and compares their answers.
+pub fn Model.take_step(edit self, step: Step, people: People) {
+  answer = @send(step, people)
+  expect answer == @apply(step)
+}
+
+// Adds the model's copies and patrons to the server.
+pub fn Model.set_up(self, dee: Person) -> People {
+  _ = make_title("Dune")
+  for number, book in @books { make_copy("{number}", book.title, book.home, book.is_local) }
+  People {
+    dee,
+    patrons: List.filled_by(@caps.size, who => make_patron("patron {who}", @caps[who])),
   }
 }
 
+// A line for each hold and each copy, as `saved_rows` should find them.
+pub fn Model.rows(self) -> List<Text> {
+  holds = @requests.map(request => {
+    "{request.status} at {request.pickup}, frozen {request.is_frozen}, copy {request.book else -1}"
+  })
+
+  holds + @books.map(book => "{book.status} at {book.at}")
+}
+
+pub fn saved_rows() -> List<Text> {
+  holds = test_db.rows("""
+    select format('%s at %s, frozen %s, copy %s', status, pickup_branch_id, is_frozen::text,
+      case when status in ('in_transit', 'ready') then copy_id - 1 else -1 end)
+    from hold order by id
+    """)
+  copies = test_db.rows("select format('%s at %s', status, branch_id) from copy order by id")
+  (holds + copies).map(row => row[0] else panic("format never gives a null"))
+}
+
 fn Model.compare_lists(self, dee: Person, branch: Int) {
+  expect saved_rows() == @rows()
   holds = dee.client.get("/holds")
   for at, request in @requests { expect holds.text_at("items.{at}.status") == request.status }
 
@@ -198,7 +281,6 @@ type Rounds = List<Round> where it.size <= 16
 test "the server agrees with a plain model of the library" (rounds: Rounds) {
   set_time_limit(5m)
   with_library(dee => {
-    _ = make_title("Dune")
     var model = Model {
       caps: [1, 1, 2, 2],
       books: [(1, 1, false), (1, 2, true), (1, 3, false), (2, 1, true), (2, 2, false)].map(
@@ -206,14 +288,12 @@ test "the server agrees with a plain model of the library" (rounds: Rounds) {
       ),
     }
 
-    for number, book in model.books { make_copy("{number}", book.title, book.home, book.is_local) }
-    patrons = List.filled_by(4, who => make_patron("patron {who}", model.caps[who]))
-
+    people = model.set_up(dee)
     for round in rounds {
-      model.take_step(:place(round.who, round.title, round.pickup), dee, patrons)
-      model.take_step(round.step, dee, patrons)
+      model.take_step(:place(round.who, round.title, round.pickup), people)
+      model.take_step(round.step, people)
       model.compare_lists(dee, round.at)
-      model.take_step(:check_in(round.book, round.at), dee, patrons)
+      model.take_step(:check_in(round.book, round.at), people)
     }
 
     for branch in 1..=3 { model.compare_lists(dee, branch) }
