@@ -1,5 +1,6 @@
 // What staff do with one copy. Each request is one serializable transaction, so
-// two desks that choose the same hold, or a card's last free place, can't both commit.
+// two desks that choose the same hold, or a card's last free place, can't both commit. Each saves
+// the copy before its hold, so that two of them can't deadlock.
 import error
 import json { Json }
 import server/db { Tx }
@@ -125,11 +126,10 @@ data Loss is Json { barcode: Barcode }
 // place in line. If the copy turns up, a check-in puts it back in service.
 fn report_loss(staff: Staff<Text>, edit tx: Tx, loss: Loss) {
   item = find_copy(edit tx, staff, loss.barcode)
+  tx.save(access.copies_for_staff(staff), item, Item { ..item, status: :lost })
   if assigned_hold(edit tx, staff, item) is some(hold) {
     tx.save(access.holds_for_staff(staff), hold, hold.back_in_line())
   }
-
-  tx.save(access.copies_for_staff(staff), item, Item { ..item, status: :lost })
 }
 
 // ## Finding a copy and its hold

@@ -15,7 +15,8 @@ type Cap = Int where 0 <= it <= 2
 
 pub type Step =
   | place(Who, TitleId, BranchId)
-  | toggle_freeze(Who, TitleId)
+  | freeze(Who, TitleId)
+  | unfreeze(Who, TitleId)
   | move_pickup(Who, TitleId, BranchId)
   | cancel(Who, TitleId)
   | change_cap(Who, Cap)
@@ -120,10 +121,10 @@ pub fn Model.apply(edit self, step: Step) -> Text {
       @requests.push(Request { who, title, pickup })
       return "hold {@requests.size}"
     }
-    :toggle_freeze(who, title) => {
+    :freeze(who, title) | :unfreeze(who, title) => {
       edit request = @requests[@last_request(who, title) else return skipped]
       if request.status != "waiting" { return "409" }
-      request.is_frozen = not request.is_frozen
+      request.is_frozen = step is :freeze(_, _)
     }
     :move_pickup(who, title, pickup) => {
       edit request = @requests[@last_request(who, title) else return skipped]
@@ -165,9 +166,9 @@ pub fn Model.send(self, step: Step, people: People) -> Text {
       if @open_request(who, title) is not none { return skipped }
       return "hold {patrons[who].place(title, pickup)}"
     }
-    :toggle_freeze(who, title) => {
+    :freeze(who, title) | :unfreeze(who, title) => {
       at = @last_request(who, title) else return skipped
-      body = json.object().put("is_frozen", not @requests[at].is_frozen).finish()
+      body = json.object().put("is_frozen", step is :freeze(_, _)).finish()
       patrons[who].client.patch("/holds/{at + 1}", body)
     }
     :move_pickup(who, title, pickup) => {

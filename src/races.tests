@@ -1,22 +1,25 @@
 // Requests that overlap at the worst moment. desk.tests has others, in orders that are simulated.
 import tasks
 import server/scenarios { wait }
-import ./overlap
-import ./scene { central, emma, make_copy, make_patron, north, with_library }
+import ./model { Book, Model, Step }
+import ./overlap { Pause }
+import ./scene { central, emma, make_copy, make_patron, north, south, with_library }
 
 with scenarios
+
+// ## Placing holds
 
 test "a check-in never sees a later hold while an earlier one is still being saved" {
   with_library(dee => {
     make_copy("E1", emma, central)
-    (ann, bo) = (make_patron("ann"), make_patron("bo"))
+    (early, late) = (make_patron("ann"), make_patron("bo"))
 
     // Ann's hold has its id, and isn't committed, while Bo asks and a copy comes in.
     (first, (second, slip)) = overlap.run(
       :after_its_first_write,
-      () => ann.place(emma, north),
+      () => early.place(emma, north),
       () => tasks.all(
-        () => bo.place(emma, north),
+        () => late.place(emma, north),
         () => {
           wait(1s)
           dee.check_in("E1", central)
@@ -26,4 +29,104 @@ test "a check-in never sees a later hold while an earlier one is still being sav
     expect first < second and slip == "reshelve at Central"
     expect dee.check_in("E1", central) == "send to North for hold {first}"
   })
+}
+
+// ## Steps that meet at one hold
+
+// The model's numbers for patrons, copies and the second title.
+const ann = 0
+const bo = 1
+const wanted = 0
+const spare = 1
+const dune_copy = 2
+const dune = 2
+
+// How far Ann's hold on Emma has got when the race begins.
+type Start = waiting | in_transit | ready_for_four_days
+
+// Ann's card has room for one copy, and she also wants Dune. Bo is behind her for Emma.
+fn steps_to(start: Start) -> List<Step> {
+  line: List<Step> = [:place(ann, emma, north), :place(bo, emma, south), :place(ann, dune, north)]
+  more: List<Step> = match start {
+    :waiting => []
+    :in_transit => [:check_in(wanted, central)]
+    :ready_for_four_days => [:check_in(wanted, north), :pass_four_days]
+  }
+
+  line + more
+}
+
+// Overlaps two steps, and expects the answers and the rows of one after the other, in either order.
+fn race(start: Start, pause: Pause, first: Step, second: Step) {
+  var before = Model {
+    caps: [1, 1],
+    books: [emma, emma, dune].map(title => Book {
+      title,
+      home: central,
+      is_local: false,
+      at: central,
+    }),
+  }
+
+  // A step that changes nothing has no write to pause at. It's still raced as the second.
+  var trial = copy before
+  for step in steps_to(start) { _ = trial.apply(step) }
+  unchanged = (trial.rows(), copy trial.caps)
+  _ = trial.apply(first)
+  if (trial.rows(), trial.caps) == unchanged { return }
+
+  with_library(dee => {
+    people = before.set_up(dee)
+    for step in steps_to(start) { before.take_step(step, people) }
+    (a, b) = overlap.run(pause, () => before.send(first, people), () => before.send(second, people))
+    wait(3s)  // An expiry that lost the race is tried again.
+
+    var in_order = copy before, reversed = copy before
+    (a1, b1) = (in_order.apply(first), in_order.apply(second))
+    (b2, a2) = (reversed.apply(second), reversed.apply(first))
+    expect [(a1, b1, in_order.rows()), (a2, b2, reversed.rows())].has((a, b, model.saved_rows()))
+  })
+}
+
+// Each way to change that hold, its copy or its card. Four more days expire one that's ready.
+const rivals: List<Step> = [
+  :check_in(wanted, north),
+  :check_in(wanted, south),
+  :check_in(spare, north),
+  :check_in(dune_copy, north),
+  :check_out(wanted, north, ann),
+  :check_out(wanted, north, bo),
+  :lose(wanted),
+  :cancel(ann, emma),
+  :freeze(ann, emma),
+  :move_pickup(ann, emma, south),
+  :change_cap(ann, 0),
+  :pass_four_days,
+]
+
+test "any two steps on a waiting hold act as if they took turns" {
+  set_time_limit(5m)
+  race(:waiting, :before_its_first_write, each(rivals), each(rivals))
+}
+
+test "any two steps on a hold in transit act as if they took turns" {
+  set_time_limit(5m)
+  race(:in_transit, :before_its_first_write, each(rivals), each(rivals))
+}
+
+test "any two steps on a ready hold act as if they took turns" {
+  set_time_limit(5m)
+  race(:ready_for_four_days, :before_its_first_write, each(rivals), each(rivals))
+}
+
+// Here the first has locked a row, so the second may have to wait for it.
+test "a check-in and any other step act as if they took turns, if one is half saved" {
+  set_time_limit(5m)
+  (check_in, rival) = (Step.check_in(wanted, north), each(rivals))
+  (first, second) = each((check_in, rival), (rival, check_in))
+  race(each(Start.all), :after_its_first_write, first, second)
+}
+
+test "a check-in and a loss of the same copy don't deadlock" {
+  race(:in_transit, :after_its_first_write, :check_in(wanted, north), :lose(wanted))
 }
