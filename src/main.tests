@@ -1,6 +1,8 @@
 import server/access_test { Customer }
-import server/scenarios
+import server/request_search
+import server/scenarios { anonymous }
 import server/test_db
+import server/two_worlds
 import ./scene { add_person, admin, make_branch, make_copy, make_patron, make_title, with_server }
 
 with scenarios
@@ -46,4 +48,38 @@ test "each route keeps patrons apart" {
     :shared_input("POST /holds", "pickup_branch_id"),
     :shared_input("PATCH /holds/:id", "pickup_branch_id"),
   ])
+}
+
+// The database answers a broken rule with a 500, so this also looks for an honest request that one
+// of its rules refuses.
+test "no request breaks a rule or gets a 500" (seed: request_search.Seed) {
+  set_time_limit(5m)
+  request_search.run(with_server, seed, set_up_patron)
+}
+
+// Ids come from one counter, so a new hold's id shows how many others there have been.
+test "a patron can't tell that another has a hold, except by the id of a new one" {
+  set_time_limit(5m)
+  two_worlds.run(with_server, except: ["POST /holds"], worlds => {
+    (branch, emma) = (make_branch("Central"), make_title("Emma"))
+    (ann, bo) = (make_patron("ann"), make_patron("bo"))
+    _ = bo.place(emma, branch)
+    _ = worlds.secretly(ann.client, [bo.client, anonymous()], () => ann.try_place(emma, branch))
+    worlds.also_get(["/holds?limit=1", "/holds?card_id={ann.id}"])
+  })
+}
+
+test "placing a hold doesn't tell a patron which title another wants" {
+  set_time_limit(5m)
+  two_worlds.run(with_server, worlds => {
+    (branch, emma, dune) = (make_branch("Central"), make_title("Emma"), make_title("Dune"))
+    (ann, bo) = (make_patron("ann"), make_patron("bo"))
+    _ = worlds.secretly_either(
+      ann.client,
+      [bo.client, anonymous()],
+      () => ann.try_place(emma, branch),
+      () => ann.try_place(dune, branch),
+    )
+    _ = bo.try_place(emma, branch)
+  })
 }
