@@ -29,6 +29,10 @@ data Slip is Json { action: Action, branch_id: Id<Branches>, hold: Hold? }
 // Staff check a copy in whenever it reaches them: from a patron, a van or a shelf. Doing so twice
 // is harmless.
 fn check_in(staff: Staff<Text>, edit tx: Tx, scan: CheckIn) -> Slip {
+  claim before hold_for(_, _, item) {
+    any find_copy(_, _, barcode) returned found { barcode == scan.barcode and found == item }
+  }
+
   // The slip is for the hold that was found for the scanned copy, and for none only if none was.
   claim if succeeds {
     any hold_for(_, _, item) returned found {
@@ -81,6 +85,10 @@ data Loan is Json { hold: Hold? }
 // This asks whose the copy is just as a check-in does, so nobody gets ahead of the line by taking a
 // copy from a shelf.
 fn check_out(staff: Staff<Text>, edit tx: Tx, scan: CheckOut) -> Loan {
+  claim before hold_for(_, _, item) {
+    any find_copy(_, _, barcode) returned found { barcode == scan.barcode and found == item }
+  }
+
   // The borrower takes nobody else's copy, and their own hold is collected if it was due this one.
   claim if succeeds {
     any hold_for(_, _, item) returned found {
