@@ -4,6 +4,7 @@
 - **Does a frozen hold count as waiting in the demand report?** Here it doesn't, since it can't take a copy. A hold whose card is at its cap does count.
 - **Does a copy on loan count toward a card's cap?** Here it doesn't. A copy is assigned from the check-in that gives it to a hold until it's collected, or the hold ends.
 - **Does a hold take a copy that's already on a shelf?** Here it does once staff fetch the copy and check it in. Each branch has a pull list of those copies, and they aren't lent to anyone else in the meantime.
+- **May a patron learn how many holds others have placed?** Here they can, since all holds take their ids from one counter. An id doesn't say whose those holds are, or on what.
 
 ## Rules that must always hold
 1. Nobody gets a copy ahead of me if I asked first and could have had it.

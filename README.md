@@ -59,14 +59,30 @@ A hold's `status` goes from `waiting`, by `in_transit` if need be, to `ready`, a
 
 ## How sure it is
 
-**Proved,** of the functions that decide (src/queue.stet and `Hold.filled`):
+**Proved,** of the functions that decide (src/queue.stet and the end of src/holds.stet):
 - Of the holds that it's given, the earliest eligible one gets the copy, and the copy goes to nobody only if none is eligible. A frozen hold or a card at its cap is never chosen.
 - A copy is routed to its hold's pickup branch, or else home, and is sent only if it isn't there yet. A local-only copy that has no hold yet is routed home, whoever is waiting.
-- A hold is ready, and has a deadline, just when its copy is checked in at the pickup branch. Scanning it there again doesn't move the deadline.
-- A loan is refused if the copy is due to another card, or is local-only and away from home.
+- A hold is ready, and has a deadline, just when its copy is checked in at the pickup branch. The deadline is 7 days after the time that it's given, and scanning the copy there again doesn't move it.
+- Filling a hold, ending it or putting it back in line keeps its place, card, title and pickup branch. The last two leave it with no deadline.
+- A loan is refused just if the copy is on loan, is due to another card, or is local-only and away from home. The reason that's given is true.
 
-Reading the line and each card's count from the database, and saving these decisions, are only tested.
+**Proved,** of the desks' answers (src/desk.stet):
+- A check-in's answer is for the hold that was found for the scanned copy. It says to set the copy aside just when it shows that hold as ready.
+- A check-out that succeeds isn't one of the loans that are refused above. It shows the hold that was found, if any, as collected by the borrower.
 
-**Checked by the database on every write** (src/database.stet): a hold has one copy and a copy one hold, a hold keeps its place and stays ended, no frozen hold or card at its cap is assigned a copy, and a local-only copy is never recorded anywhere but at home. Transactions are serializable, which is what makes simultaneous check-ins take turns.
+The proofs stop at SQL. They don't show that the right copy, line and counts were read, or that what was decided was saved. The database checks most of that.
 
-**Only tested:** sign-in and roles, that patrons are kept apart, expiry, lost copies, the pull list and the demand report. The tests compare the server with a plain model on generated steps, race check-ins in a simulation and across two real servers, and crash one partway through. A script runs it with 400,000 copies and 150,000 holds. There a check-in took 6 ms, or 0.3 s if it had to pass over 50,000 holds, and a report took 0.1 s or less.
+**Checked by the database at each commit** (src/database.stet), whichever route or job writes:
+- A hold is filled only if it's eligible and no earlier eligible hold is waiting. A copy is reshelved, sent home or lent to a walk-in only if no eligible hold is waiting.
+- A hold has one copy and a copy one hold. That copy is set aside at the hold's pickup branch if the hold is ready, and otherwise on its way there.
+- A local-only copy is never recorded anywhere but at home, or assigned to a hold that's picked up elsewhere.
+- A hold starts by waiting, keeps its place, isn't deleted while it's open, and stays ended. It gives its copy back only if that's lost, is collected only if that's lent, and expires only if it was ready.
+
+A check sees only what's written, so it would miss a check-in that wrongly left a shelved copy as it was. The checks on the line, and on giving back or collecting a copy, rely on every writer being serializable, as the server is. With all the checks, 16 desks on two servers made about 1,450 check-ins a second.
+
+**Only tested:** sign-in and roles, that patrons are kept apart, that a title's holds commit in the order of their ids, when a hold expires, the pull list, the demand report, and that a valid request is accepted.
+- The server is compared with a plain model on generated steps, and searched for a request that gets a 500.
+- Check-ins, check-outs, losses, cancellations, freezes, changes of pickup, lowered caps and expiry are forced to overlap in pairs, and have to act as if they took turns. Check-ins are also raced in a simulation and across two real servers, and crashed partway through.
+- A patron's replies are compared with and without another's waiting hold, apart from placing a hold, which is compared for two titles that the other might want.
+- Each of the database's checks above is sent a write that it has to refuse.
+- A script runs it with 400,000 copies and 150,000 holds. There a check-in took 6 ms, or 0.3 s if it had to pass over 50,000 frozen holds, and a report took 0.3 s or less. By hand, passing over 50,000 cards at their cap took 1 s.
