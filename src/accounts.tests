@@ -1,4 +1,5 @@
-import server/scenarios { anonymous }
+import tasks
+import server/scenarios { anonymous, wait }
 import ./scene { add_person, admin, with_server, with_token }
 
 with scenarios
@@ -40,5 +41,23 @@ test "a new token ends the last one" {
     token = admin().post("/accounts/{dee.id}/token", "").text_at("token")
     expect dee.client.get("/accounts").status() == 401
     expect with_token("dee", token).get("/accounts").status() == 200
+  })
+}
+
+test "an administrator who is being shut out can't issue themselves another token" {
+  with_server(() => {
+    eve = add_person("eve", :admin)
+    path = "/accounts/{eve.id}/token"
+
+    // She has signed in, and holds back the end of her request until her token has been replaced.
+    (hers, replacement) = tasks.all(
+      () => eve.client.with_slow_body(1s).post(path, `{}`),
+      () => {
+        wait(300ms)
+        admin().post(path, "").text_at("token")
+      },
+    )
+    expect hers.status() == 401
+    expect with_token("successor", replacement).get("/accounts").status() == 200
   })
 }
