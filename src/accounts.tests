@@ -1,6 +1,11 @@
 import tasks
 import server/scenarios { anonymous, wait }
-import ./scene { add_person, admin, with_server, with_token }
+import server/test_db
+import ./access { Role }
+import ./scene {
+  add_person, admin, central, emma, make_copy, make_title, set_cap, with_library, with_server,
+  with_token,
+}
 
 with scenarios
 
@@ -59,5 +64,55 @@ test "an administrator who is being shut out can't issue themselves another toke
     )
     expect hers.status() == 401
     expect with_token("successor", replacement).get("/accounts").status() == 200
+  })
+}
+
+// A request for each route that writes, with the least role that may send it. Its sender has
+// account 3 and hold 1.
+const writes: List<(Role, Text, Text, Text)> = [
+  (:patron, "POST", "/holds", `{"title_id":2,"pickup_branch_id":1}`),
+  (:patron, "PATCH", "/holds/1", `{"is_frozen":true}`),
+  (:patron, "DELETE", "/holds/1", `{}`),
+  (:desk, "POST", "/check-ins", `{"barcode":"E1","branch_id":1}`),
+  (:desk, "POST", "/check-outs", `{"barcode":"E1","branch_id":1,"card_id":3}`),
+  (:desk, "POST", "/losses", `{"barcode":"E1"}`),
+  (:admin, "POST", "/branches", `{"name":"East"}`),
+  (:admin, "POST", "/titles", `{"name":"Ulysses"}`),
+  (:admin, "POST", "/copies", `{"barcode":"E2","title_id":1,"home_branch_id":1}`),
+  (:admin, "POST", "/accounts", `{"name":"mal","role":"admin"}`),
+  (:admin, "POST", "/accounts/2/token", `{}`),
+  (:admin, "PUT", "/cards/3", `{"cap":9}`),
+]
+
+fn all_rows() -> List<List<Text?>> {
+  test_db.rows("""
+    select account::text from account union all select card::text from card
+    union all select branch::text from branch union all select title::text from title
+    union all select copy::text from copy union all select hold::text from hold
+    order by 1
+    """)
+}
+
+test "a write saves nothing once its token has been replaced, and otherwise does however slow it is" {
+  ((role, method, path, body), is_replaced) = (each(writes), each(true, false))
+  with_library(_ => {
+    eve = add_person("eve", role)
+    set_cap(eve, 5)
+    make_copy("E1", emma, central)
+    _ = (make_title("Dune"), eve.place(emma, central))
+
+    (reply, before) = tasks.all(
+      () => eve.client.with_slow_body(1s).call(method, path, body),
+      () => {
+        wait(300ms)
+        if is_replaced {
+          expect admin().post("/accounts/{eve.id}/token", "").status() == 201
+        }
+
+        all_rows()
+      },
+    )
+    expect if is_replaced { reply.status() == 401 } else { reply.status() < 300 }
+    expect (all_rows() == before) == is_replaced
   })
 }
