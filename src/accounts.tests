@@ -2,6 +2,7 @@ import tasks
 import server/scenarios { anonymous, wait }
 import server/test_db
 import ./access { Role }
+import ./overlap
 import ./scene {
   add_person, admin, central, emma, make_copy, make_title, set_cap, with_library, with_server,
   with_token,
@@ -61,6 +62,20 @@ test "an administrator who is being shut out can't issue themselves another toke
         wait(300ms)
         admin().post(path, "").text_at("token")
       },
+    )
+    expect hers.status() == 401
+    expect with_token("successor", replacement).get("/accounts").status() == 200
+  })
+}
+
+test "a token that's replaced between its check and its write can't issue another" {
+  with_server(() => {
+    eve = add_person("eve", :admin)
+    path = "/accounts/{eve.id}/token"
+    (hers, replacement) = overlap.run(
+      :before_its_first_write,
+      () => eve.client.post(path, ""),
+      () => admin().post(path, "").text_at("token"),
     )
     expect hers.status() == 401
     expect with_token("successor", replacement).get("/accounts").status() == 200

@@ -6,9 +6,9 @@ import server/db { Tx }
 import server/http { MaybeStaff }
 import server/row
 import server/verbs { Verbs }
-import ./access { Admin }
+import ./access { Admin, Bearer }
 
-pub fn add_routes(edit router: http.Router<Text>) {
+pub fn add_routes(edit router: http.Router<Bearer>) {
   router.read("GET /cards/:id", show_card)
   router.change("PUT /cards/:id", set_card)
 }
@@ -16,7 +16,7 @@ pub fn add_routes(edit router: http.Router<Text>) {
 // `cap` is the most copies that may be assigned to the card at once.
 data Card is Json, Row { id: Int, cap: Int }
 
-fn show_card(user: MaybeStaff<Text>, id: Int) -> Card {
+fn show_card(user: MaybeStaff<Bearer>, id: Int) -> Card {
   error.found(db.find<Card>(access.visible_cards(user), id))
 }
 

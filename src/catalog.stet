@@ -8,9 +8,9 @@ import server/owned
 import server/row
 import server/row_ids { Id }
 import server/verbs { Verbs }
-import ./access { Admin, Branch, Branches, Copies, Title, Titles }
+import ./access { Admin, Bearer, Branch, Branches, Copies, Title, Titles }
 
-pub fn add_routes(edit router: http.Router<Text>) {
+pub fn add_routes(edit router: http.Router<Bearer>) {
   router.read("GET /branches", list_branches)
   router.change("POST /branches", add_branch)
   router.read("GET /titles", list_titles)
@@ -21,7 +21,7 @@ pub fn add_routes(edit router: http.Router<Text>) {
 
 // ## Branches
 
-fn list_branches(_: SignedIn<Text>, paging: owned.Wanted<100>) -> Page<Branch> {
+fn list_branches(_: SignedIn<Bearer>, paging: owned.Wanted<100>) -> Page<Branch> {
   db.page<Branch>(access.branches(), "id", paging.page())
 }
 
@@ -47,7 +47,7 @@ pub fn check_branch_exists(edit tx: Tx, id: Id<Branches>) {
 type TitleName = Text where 1 <= it.char_count() <= 1000
 data TitleSearch is http.Query { search: TitleName? = none }
 
-fn list_titles(_: SignedIn<Text>, wanted: TitleSearch, paging: owned.Wanted<100>) -> Page<Title> {
+fn list_titles(_: SignedIn<Bearer>, wanted: TitleSearch, paging: owned.Wanted<100>) -> Page<Title> {
   var titles = access.titles()
   if wanted.search is some(words) {
     titles = titles.where("name ilike '%' || {db.escape_like(words)} || '%'")
@@ -95,7 +95,7 @@ pub data Item is Json, Row {
 
 data CopyFilter is http.Query { title_id: Id<Titles>? = none }
 
-fn list_copies(staff: Staff<Text>, filter: CopyFilter, paging: owned.Wanted<100>) -> Page<Item> {
+fn list_copies(staff: Staff<Bearer>, filter: CopyFilter, paging: owned.Wanted<100>) -> Page<Item> {
   var copies = access.copies_for_staff(staff)
   if filter.title_id is some(title_id) { copies = copies.where("title_id = {title_id}") }
   db.page<Item>(copies, "id", paging.page())

@@ -8,12 +8,12 @@ import server/http { Staff }
 import server/row
 import server/row_ids { Id }
 import server/verbs { Verbs }
-import ./access { Branches }
+import ./access { Bearer, Branches, Desk }
 import ./catalog { Barcode, CopyStatus, Item }
 import ./holds { Hold }
 import ./queue { Action, Candidate }
 
-pub fn add_routes(edit router: http.Router<Text>) {
+pub fn add_routes(edit router: http.Router<Bearer>) {
   router.change("POST /check-ins", check_in)
   router.change("POST /check-outs", check_out)
   router.change("POST /losses", report_loss)
@@ -28,7 +28,7 @@ data Slip is Json { action: Action, branch_id: Id<Branches>, hold: Hold? }
 
 // Staff check a copy in whenever it reaches them: from a patron, a van or a shelf. Doing so twice
 // is harmless.
-fn check_in(staff: Staff<Text>, edit tx: Tx, scan: CheckIn) -> Slip {
+fn check_in(desk: Desk, edit tx: Tx, scan: CheckIn) -> Slip {
   claim before hold_for(_, _, item) {
     any find_copy(_, _, barcode) returned found { barcode == scan.barcode and found == item }
   }
@@ -55,6 +55,7 @@ fn check_in(staff: Staff<Text>, edit tx: Tx, scan: CheckIn) -> Slip {
     (result.action == :send) == (result.branch_id != scan.branch_id)
   }
 
+  staff = desk.staff
   item = find_copy(edit tx, staff, scan.barcode)
   catalog.check_branch_exists(edit tx, scan.branch_id)
   found = hold_for(edit tx, staff, item)
@@ -84,7 +85,7 @@ data Loan is Json { hold: Hold? }
 
 // This asks whose the copy is just as a check-in does, so nobody gets ahead of the line by taking a
 // copy from a shelf.
-fn check_out(staff: Staff<Text>, edit tx: Tx, scan: CheckOut) -> Loan {
+fn check_out(desk: Desk, edit tx: Tx, scan: CheckOut) -> Loan {
   claim before hold_for(_, _, item) {
     any find_copy(_, _, barcode) returned found { barcode == scan.barcode and found == item }
   }
@@ -105,6 +106,7 @@ fn check_out(staff: Staff<Text>, edit tx: Tx, scan: CheckOut) -> Loan {
     }
   }
 
+  staff = desk.staff
   item = find_copy(edit tx, staff, scan.barcode)
   catalog.check_branch_exists(edit tx, scan.branch_id)
   if tx.one<Int>("select id from {access.cards_for_staff(staff)} where id = {scan.card_id}")
@@ -132,7 +134,8 @@ data Loss is Json { barcode: Barcode }
 
 // Without this, a hold would wait forever for a copy that fell off the van. It goes back to its
 // place in line. If the copy turns up, a check-in puts it back in service.
-fn report_loss(staff: Staff<Text>, edit tx: Tx, loss: Loss) {
+fn report_loss(desk: Desk, edit tx: Tx, loss: Loss) {
+  staff = desk.staff
   item = find_copy(edit tx, staff, loss.barcode)
   tx.save(access.copies_for_staff(staff), item, Item { ..item, status: :lost })
   if assigned_hold(edit tx, staff, item) is some(hold) {
@@ -142,17 +145,17 @@ fn report_loss(staff: Staff<Text>, edit tx: Tx, loss: Loss) {
 
 // ## Finding a copy and its hold
 
-fn find_copy(edit tx: Tx, staff: Staff<Text>, barcode: Str) -> Item {
+fn find_copy(edit tx: Tx, staff: Staff<Bearer>, barcode: Str) -> Item {
   tx.one<Item>("select * from {access.copies_for_staff(staff)} where barcode = {barcode}")
     else fail error.new(404, "No copy has that barcode.", code: "unknown_barcode")
 }
 
 // The hold that the copy is already assigned to, or else the one that should get it.
-fn hold_for(edit tx: Tx, staff: Staff<Text>, item: Item) -> Hold? {
+fn hold_for(edit tx: Tx, staff: Staff<Bearer>, item: Item) -> Hold? {
   assigned_hold(edit tx, staff, item) else next_in_line(edit tx, staff, item)
 }
 
-fn assigned_hold(edit tx: Tx, staff: Staff<Text>, item: Item) -> Hold? {
+fn assigned_hold(edit tx: Tx, staff: Staff<Bearer>, item: Item) -> Hold? {
   tx.one<Hold>("""
     select * from {access.holds_for_staff(staff)}
     where copy_id = {item.id} and status in ('in_transit', 'ready')
@@ -162,7 +165,7 @@ fn assigned_hold(edit tx: Tx, staff: Staff<Text>, item: Item) -> Hold? {
 // A line may be thousands long, and the hold that's wanted is usually near its front.
 const holds_per_read = 100
 
-fn next_in_line(edit tx: Tx, staff: Staff<Text>, item: Item) -> Hold? {
+fn next_in_line(edit tx: Tx, staff: Staff<Bearer>, item: Item) -> Hold? {
   (all_holds, cards) = (access.holds_for_staff(staff), access.cards_for_staff(staff))
   var after = 0
   loop {

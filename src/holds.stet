@@ -7,10 +7,10 @@ import server/http { Created, MaybeStaff }
 import server/owned
 import server/row_ids { Id }
 import server/verbs { Verbs }
-import ./access { Branches, Copies, Patron, Titles }
+import ./access { Bearer, Branches, Copies, Patron, Titles }
 import ./catalog
 
-pub fn add_routes(edit router: http.Router<Text>) {
+pub fn add_routes(edit router: http.Router<Bearer>) {
   router.read("GET /holds", list_holds)
   router.read("GET /holds/:id", show_hold)
   router.change("POST /holds", place_hold)
@@ -41,7 +41,11 @@ data HoldFilter is http.Query {
   status: HoldStatus? = none,
 }
 
-fn list_holds(user: MaybeStaff<Text>, filter: HoldFilter, paging: owned.Wanted<100>) -> Page<Hold> {
+fn list_holds(
+  user: MaybeStaff<Bearer>,
+  filter: HoldFilter,
+  paging: owned.Wanted<100>,
+) -> Page<Hold> {
   var holds = access.visible_holds(user)
   if filter.card_id is some(card_id) { holds = holds.where("card_id = {card_id}") }
   if filter.title_id is some(title_id) { holds = holds.where("title_id = {title_id}") }
@@ -50,7 +54,7 @@ fn list_holds(user: MaybeStaff<Text>, filter: HoldFilter, paging: owned.Wanted<1
 }
 
 // Someone else's hold gets 404, here and below, as if it didn't exist.
-fn show_hold(user: MaybeStaff<Text>, id: Int) -> Hold {
+fn show_hold(user: MaybeStaff<Bearer>, id: Int) -> Hold {
   error.found(db.find<Hold>(access.visible_holds(user), id))
 }
 

@@ -8,7 +8,7 @@ import system
 import server/config
 import server/db { Db }
 import server/http
-import ./access { Role }
+import ./access { Bearer, Role }
 import ./accounts
 import ./cards
 import ./catalog
@@ -18,7 +18,12 @@ import ./expiry
 import ./holds
 import ./reports
 
-fn add_routes(edit router: http.Router<Text>) {
+// A request saves nothing until its token has been checked again. The expiry job has no token.
+claim before db.Db.write inside http.run_route, expiry.run {
+  access.check_token_is_current returned _ or access.pickup_deadlines called
+}
+
+fn add_routes(edit router: http.Router<Bearer>) {
   accounts.add_routes(edit router)
   catalog.add_routes(edit router)
   cards.add_routes(edit router)

@@ -24,6 +24,8 @@ const add_gates: Sql = """
     create trigger gate_after after update on copy execute function gate();
     create trigger gate_before before update on card execute function gate();
     create trigger gate_after after update on card execute function gate();
+    create trigger gate_before before update on account execute function gate();
+    create trigger gate_after after update on account execute function gate();
   end $do$
   """
 

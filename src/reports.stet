@@ -6,10 +6,10 @@ import server/http { Staff }
 import server/owned
 import server/row_ids { Id }
 import server/verbs { Verbs }
-import ./access { Branches, Copies, Titles }
+import ./access { Bearer, Branches, Copies, Titles }
 import ./catalog { CopyStatus }
 
-pub fn add_routes(edit router: http.Router<Text>) {
+pub fn add_routes(edit router: http.Router<Bearer>) {
   router.query("GET /branches/:id/pull-list", pull_list)
   router.query("GET /branches/:id/demand", demand)
 }
@@ -28,7 +28,7 @@ data Pull is Json, Row {
 // the open shelves that a hold could have now. The test of a hold has to agree with
 // `queue.earliest_eligible`, which decides at the check-in.
 fn pull_list(
-  staff: Staff<Text>,
+  staff: Staff<Bearer>,
   edit tx: Tx,
   id: Id<Branches>,
   paging: owned.Wanted<100>,
@@ -67,7 +67,7 @@ Demand is Json { writes_null = true }
 // Titles with the most waiting holds per copy come first, and before them those that no copy can
 // serve. Ties go to the longer line, and then to the newer title.
 fn demand(
-  staff: Staff<Text>,
+  staff: Staff<Bearer>,
   edit tx: Tx,
   id: Id<Branches>,
   paging: owned.Wanted<100>,
