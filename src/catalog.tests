@@ -26,6 +26,16 @@ test "anyone who is signed in reads the branches and searches the titles" {
   })
 }
 
+test "a search finds its text anywhere in a title, in either case, and has no wildcards" {
+  with_server(() => {
+    for name in ["Émile", "a_b", "axb", `a\b`] { _ = make_title(name) }
+    for (search, id) in [("éMI", 1), ("LE", 1), ("_", 2), ("A_B", 2), (`\`, 4)] {
+      found = admin().get("/titles?search={search.percent_encode()}")
+      expect found.int_at("items.size") == 1 and found.int_at("items.0.id") == id
+    }
+  })
+}
+
 test "only administrators add to the catalog" {
   with_server(() => {
     (central, emma) = (make_branch("Central"), make_title("Emma"))

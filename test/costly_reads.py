@@ -31,7 +31,12 @@ def check_searches():
     sql("insert into title (name) select 'title ' || n from generate_series(1, 100000) n")
     sql("analyze title")
     plainest = cost("/titles?search=z")
-    expect_about_as_cheap("the longest search", cost("/titles?search=" + quote("É" * 1000)), plainest)
+
+    # Characters of each width, those that mean something in a pattern, and near misses.
+    for piece in ["Z", "É", "語", "🌀", "%", "_", "\\", "title 1", "t%"]:
+        for length in [30, 1000]:
+            path = "/titles?search=" + quote((piece * length)[:length])
+            expect_about_as_cheap(f"a search of {length} characters of {piece!r}", cost(path), plainest)
 
 
 with servers(1):
