@@ -50,7 +50,8 @@ data TitleSearch is http.Query { search: TitleName? = none }
 fn list_titles(_: SignedIn<Bearer>, wanted: TitleSearch, paging: owned.Wanted<100>) -> Page<Title> {
   var titles = access.titles()
   if wanted.search is some(words) {
-    titles = titles.where("name ilike '%' || {db.escape_like(words)} || '%'")
+    // The subquery lowers the words once. `ilike` would do it again for every title.
+    titles = titles.where("strpos(lower(name), (select lower({words}))) > 0")
   }
 
   db.page<Title>(titles, "id", paging.page())
