@@ -39,5 +39,32 @@ def check_searches():
             expect_about_as_cheap(f"a search of {length} characters of {piece!r}", cost(path), plainest)
 
 
+def check_pull_list():
+    """Shelves one copy, and then 300 more, of a title whose 10,000 holds all have to wait."""
+    branch = call("POST", "/branches", {"name": "Central"})["id"]
+    title = call("POST", "/titles", {"name": "Emma"})["id"]
+    sql(f"""
+        with patrons as (
+            insert into account (name, role) select 'patron', 'patron' from generate_series(1, 10000)
+            returning id),
+          cards as (insert into card (id, cap) select id, 0 from patrons returning id)
+        insert into hold (card_id, title_id, pickup_branch_id)
+          select id, {title}, {branch} from cards
+        """)
+
+    def cost_with(more):
+        sql(f"""
+            insert into copy (barcode, title_id, home_branch_id, is_local_only, status, branch_id)
+              select gen_random_uuid(), {title}, {branch}, false, 'shelved', {branch}
+              from generate_series(1, {more});
+            analyze copy, card, hold
+            """)
+        return cost(f"/branches/{branch}/pull-list")
+
+    plainest = cost_with(1)
+    expect_about_as_cheap("a pull list that passes over 301 copies", cost_with(300), plainest)
+
+
 with servers(1):
     check_searches()
+    check_pull_list()
