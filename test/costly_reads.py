@@ -12,12 +12,12 @@ def sql(statements):
     subprocess.run(["psql", "-Xq", os.environ["DATABASE_URL"], "-c", statements], check=True)
 
 
-def cost(path):
+def cost(path, items=0):
     """The best of several tries, since other tests share the machine."""
     times = []
     for _ in range(7):
         started = time.monotonic()
-        assert call("GET", path)["items"] == []
+        assert len(call("GET", path)["items"]) == items
         times.append(time.monotonic() - started)
     return min(times)
 
@@ -39,32 +39,39 @@ def check_searches():
             expect_about_as_cheap(f"a search of {length} characters of {piece!r}", cost(path), plainest)
 
 
-def check_pull_list():
+def check_reports(reason, cap=1, is_frozen=False, is_local_only=False):
     """Shelves one copy, and then 300 more, of a title whose 10,000 holds all have to wait."""
-    branch = call("POST", "/branches", {"name": "Central"})["id"]
+    branch, away = (call("POST", "/branches", {"name": f"{reason} {n}"})["id"] for n in range(2))
     title = call("POST", "/titles", {"name": "Emma"})["id"]
+    pickup = away if is_local_only else branch
     sql(f"""
         with patrons as (
             insert into account (name, role) select 'patron', 'patron' from generate_series(1, 10000)
             returning id),
-          cards as (insert into card (id, cap) select id, 0 from patrons returning id)
-        insert into hold (card_id, title_id, pickup_branch_id)
-          select id, {title}, {branch} from cards
+          cards as (insert into card (id, cap) select id, {cap} from patrons returning id)
+        insert into hold (card_id, title_id, pickup_branch_id, is_frozen)
+          select id, {title}, {pickup}, {is_frozen} from cards
         """)
 
-    def cost_with(more):
+    def costs_with(more):
         sql(f"""
             insert into copy (barcode, title_id, home_branch_id, is_local_only, status, branch_id)
-              select gen_random_uuid(), {title}, {branch}, false, 'shelved', {branch}
+              select gen_random_uuid(), {title}, {branch}, {is_local_only}, 'shelved', {branch}
               from generate_series(1, {more});
             analyze copy, card, hold
             """)
-        return cost(f"/branches/{branch}/pull-list")
+        return {
+            "pull list": cost(f"/branches/{branch}/pull-list"),
+            "demand": cost(f"/branches/{pickup}/demand", items=0 if is_frozen else 1),
+        }
 
-    plainest = cost_with(1)
-    expect_about_as_cheap("a pull list that passes over 301 copies", cost_with(300), plainest)
+    plainest = costs_with(1)
+    for report, took in costs_with(300).items():
+        expect_about_as_cheap(f"the {report} for 301 copies, {reason}", took, plainest[report])
 
 
 with servers(1):
     check_searches()
-    check_pull_list()
+    check_reports("frozen", is_frozen=True)
+    check_reports("local-only", is_local_only=True)
+    check_reports("at the cap", cap=0)
