@@ -35,19 +35,32 @@ fn pull_list(
 ) -> Page<Pull> {
   catalog.check_branch_exists(edit tx, id)
   (holds, cards) = (access.holds_for_staff(staff), access.cards_for_staff(staff))
+  copies = access.copies_for_staff(staff)
+
+  // Shelved copies that are alike are grouped, so that a long line is read once for all of them. A
+  // local-only copy that's at this branch has it as its home.
   pulls: sql.Rows<Pull> = """
-    select copy.id as copy_id, copy.barcode, copy.title_id, title.name as title, copy.status
-    from {access.copies_for_staff(staff)} join {access.titles()} on title.id = copy.title_id
-    where copy.branch_id = {id} and (
-      copy.status = 'set_aside' and not exists (
-        select 1 from {holds} where hold.copy_id = copy.id and hold.status in ('in_transit', 'ready'))
-      or copy.status = 'shelved' and exists (
-        select 1 from {holds} join {cards} on card.id = hold.card_id
-        where hold.title_id = copy.title_id and hold.status = 'waiting' and not hold.is_frozen
-          and (not copy.is_local_only or hold.pickup_branch_id = copy.home_branch_id)
-          and card.cap > (
-            select count(*) from {holds} other
-            where other.card_id = hold.card_id and other.status in ('in_transit', 'ready'))))
+    select pull.copy_id, pull.barcode, pull.title_id, title.name as title, pull.status
+    from (
+        select copy.id as copy_id, copy.barcode, copy.title_id, copy.status from {copies}
+        where copy.branch_id = {id} and copy.status = 'set_aside' and not exists (
+          select 1 from {holds}
+          where hold.copy_id = copy.id and hold.status in ('in_transit', 'ready'))
+        union all
+        select unnest(alike.ids), unnest(alike.barcodes), alike.title_id, 'shelved'
+        from (
+          select copy.title_id, copy.is_local_only,
+            array_agg(copy.id) as ids, array_agg(copy.barcode) as barcodes
+          from {copies} where copy.branch_id = {id} and copy.status = 'shelved'
+          group by copy.title_id, copy.is_local_only) alike
+        where exists (
+          select 1 from {holds} join {cards} on card.id = hold.card_id
+          where hold.title_id = alike.title_id and hold.status = 'waiting' and not hold.is_frozen
+            and (not alike.is_local_only or hold.pickup_branch_id = {id})
+            and card.cap > (
+              select count(*) from {holds} other
+              where other.card_id = hold.card_id and other.status in ('in_transit', 'ready')))) pull
+      join {access.titles()} on title.id = pull.title_id
     """
   tx.page<Pull>(pulls, "copy_id", paging.page())
 }

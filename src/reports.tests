@@ -41,6 +41,38 @@ test "a copy that's set aside for a hold that has ended is on the pull list unti
   })
 }
 
+test "a pull list has each copy of a title once, in order, across pages" {
+  with_library(dee => {
+    (dune, ann) = (make_title("Dune"), make_patron("ann"))
+    barcodes = ["E1", "D1", "L1", "E2", "D2", "E3"]
+    for barcode in barcodes {
+      make_copy(
+        barcode,
+        if barcode.starts_with("D") { dune } else { emma },
+        central,
+        barcode == "L1",
+      )
+    }
+
+    hold = ann.place(emma, central)
+    expect dee.check_in("E2", central) == "set_aside at Central for hold {hold}"
+    expect ann.client.delete("/holds/{hold}").status() == 204
+    for title in [emma, dune] { _ = ann.place(title, central) }
+
+    var after = ""
+    for at, barcode in barcodes {
+      page = dee.client.get("/branches/{central}/pull-list?limit=1&after={after}")
+      expect page.int_at("items.0.copy_id") == at + 1 and page.text_at("items.0.barcode") == barcode
+      expect page.text_at("items.0.status") == if barcode == "E2" { "set_aside" } else { "shelved" }
+      if barcode != "E3" {
+        after = page.text_at("next")
+      } else {
+        expect not page.contains(`"next"`)
+      }
+    }
+  })
+}
+
 test "demand counts a branch's active holds, and the copies that can serve it" {
   with_library(dee => {
     make_copy("E1", emma, south)
