@@ -1,5 +1,6 @@
 import tasks
 import server/scenarios
+import server/test_db
 import ./scene { add_person, admin, make_branch, make_patron, make_title, refusal, with_server }
 
 with scenarios
@@ -41,6 +42,16 @@ test "a card has one open hold on a title, even if it asks twice at once" {
     statuses = tasks.map_index(2, _ => ann.try_place(emma, central).status())
     expect statuses.sorted() == [201, 409]
     expect refusal(ann.try_place(emma, central)) == "409 already_held"
+  })
+}
+
+test "of two holds that are placed at once, the one that's first in line has the earlier time" {
+  with_server(() => {
+    (central, emma) = (make_branch("Central"), make_title("Emma"))
+    patrons = ["ann", "bo"].map(name => make_patron(name))
+    _ = simulate(only: [], () => tasks.map_index(2, i => patrons[i].place(emma, central)))
+    by_time = test_db.rows("select id from hold order by placed_at, id")
+    expect by_time == test_db.rows("select id from hold order by id")
   })
 }
 
