@@ -4,6 +4,7 @@ import random
 import time
 from collections import Counter
 from concurrent.futures import ThreadPoolExecutor
+from datetime import datetime
 
 from service import call, servers
 
@@ -42,6 +43,10 @@ with servers(2):
         ("/holds", {"title_id": title, "pickup_branch_id": rng.choice(branches)}, token)
         for token in tokens for title in titles
     ])
+    for title in titles:
+        line = sorted((hold for hold in placed if hold["title_id"] == title), key=lambda hold: hold["id"])
+        times = [datetime.fromisoformat(hold["placed_at"].replace("Z", "+00:00")) for hold in line]
+        assert times == sorted(times), "a hold is behind one that was placed later"
 
     # Each copy is scanned twice at once, on different servers.
     rng.shuffle(copies)
