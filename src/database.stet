@@ -158,6 +158,11 @@ pub Migrations is db.Schema {
       "new.status <> 'expired' or old.status = 'ready'",
     ),
     db.step("account_for_copies", account_for_copies),
+    // `now()` is when the transaction began, which is before the hold has its place in line.
+    db.step(
+      "time_holds_as_they_join_the_line",
+      "alter table hold alter column placed_at set default clock_timestamp()",
+    ),
   ]
 }
 
