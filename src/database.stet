@@ -163,6 +163,16 @@ pub Migrations is db.Schema {
       "time_holds_as_they_join_the_line",
       "alter table hold alter column placed_at set default clock_timestamp()",
     ),
+    // A check-in that leaves a copy where it was can pass over a hold too.
+    db.step(
+      "verify_unmoved_copies",
+      """
+        drop trigger verify_free_copy on copy;
+        create constraint trigger verify_free_copy after update of status, branch_id on copy
+          initially deferred for each row when (new.status <> 'lost')
+          execute function verify_free_copy()
+        """,
+    ),
   ]
 }
 

@@ -169,6 +169,24 @@ test "a hold that collected a copy in the past doesn't let a walk-in have it now
   })
 }
 
+test "the database checks a check-in even if that leaves the copy as it was" {
+  (here, slip) = each((central, "reshelve at Central"), (north, "send to Central"))
+  with_library(dee => {
+    make_copy("E1", emma, central)
+    _ = make_patron("ann", cap: 0).place(emma, north)
+    for _ in 0..2 { expect dee.check_in("E1", here) == slip }
+
+    // To a database that thinks Ann is eligible, the server has now wrongly passed her over.
+    expect outcome([
+      """
+        create or replace function is_eligible(asking hold, item copy) returns boolean
+        language sql as 'select true'
+        """,
+    ]) == "saved"
+    expect dee.try_check_in("E1", here).status() == 500
+  })
+}
+
 // ## A hold's life
 
 test "a hold starts by waiting, and can't be deleted or expire while it waits" {

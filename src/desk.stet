@@ -61,8 +61,11 @@ fn check_in(desk: Desk, edit tx: Tx, scan: CheckIn) -> Slip {
   found = hold_for(edit tx, staff, item)
   route = queue.route(item, scan.branch_id, found?.pickup_branch_id)
 
-  moved = Item { ..item, status: status_after(route.action), branch_id: route.branch_id }
-  tx.save(access.copies_for_staff(staff), item, moved)
+  // Unlike `save`, this writes even if nothing has changed, so the database checks every check-in.
+  tx.must_change("""
+    update {access.copies_for_staff(staff)}
+    set status = {status_after(route.action)}, branch_id = {route.branch_id} where id = {item.id}
+    """)
 
   hold = found else return Slip { action: route.action, branch_id: route.branch_id, hold: none }
   filled = hold.filled(item.id, scan.branch_id, Clock.now())
