@@ -10,7 +10,7 @@ import server/row_ids { Id }
 import server/verbs { Verbs }
 import ./access { Bearer, Branches, Desk }
 import ./catalog { Barcode, CopyStatus, Item }
-import ./holds { Hold }
+import ./holds { Hold, HoldStatus }
 import ./queue { Action, Candidate }
 
 pub fn add_routes(edit router: http.Router<Bearer>) {
@@ -53,6 +53,14 @@ fn check_in(desk: Desk, edit tx: Tx, scan: CheckIn) -> Slip {
 
   claim if succeeds {
     (result.action == :send) == (result.branch_id != scan.branch_id)
+  }
+
+  // A copy that a patron is waiting for never goes back on the open shelves, and its hold is shown
+  // as ready just if the copy has reached them.
+  claim if succeeds and result.hold is some(hold) {
+    result.action != :reshelve
+      and hold.status
+        == if hold.pickup_branch_id == scan.branch_id { HoldStatus.ready } else { :in_transit }
   }
 
   staff = desk.staff
