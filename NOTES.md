@@ -5,6 +5,9 @@
 - **Does a copy on loan count toward a card's cap?** Here it doesn't. A copy is assigned from the check-in that gives it to a hold until it's collected, or the hold ends.
 - **Does a hold take a copy that's already on a shelf?** Here it does once staff fetch the copy and check it in. Each branch has a pull list of those copies, and they aren't lent to anyone else in the meantime.
 - **May a patron learn how many holds others have placed?** Here they can, since all holds take their ids from one counter. An id doesn't say whose those holds are, or on what.
+- **Should a card's waiting holds be limited?** Here the cap counts only assigned copies. So one card with a cap of 1 can hold any number of titles, and all of their shelved copies are on pull lists and refused to walk-ins until it's assigned one. The alternative is a second limit, on open holds.
+- **Should a copy in transit have a deadline?** Here it has none, so its hold waits, and counts toward the cap, until staff scan the copy or report it lost. The alternative is to list overdue ones for staff, or to put the hold back in line.
+- **Should the first administrator be given tokens?** Here account 1 can be, like any other. That doesn't end `ADMIN_TOKEN`, and changing `ADMIN_TOKEN` doesn't end the issued token, so shutting that account out takes both. The alternative is to refuse to issue it one.
 
 ## Rules that must always hold
 1. Nobody gets a copy ahead of me if I asked first and could have had it.
@@ -14,9 +17,11 @@
 5. I'm given nothing while my hold is frozen or my card is at its cap.
 6. No other patron can see or change my holds.
 7. A copy that nobody collects goes back into circulation.
+8. A token that has been replaced changes nothing, even in a request that had already begun.
 
 ## Other rules
 - A card has at most one open hold on a title. A hold that's placed again goes to the back of the line.
+- A hold's `placed_at` is when it got its place, so a title's line is in order of those times.
 - Only its patron changes or cancels a hold. It can be frozen or given another pickup branch only while it's waiting.
 - A hold is accepted even if no copy can serve its pickup branch yet.
 - A patron may make 300 changes to holds in 10 minutes on each server, and then gets 429. Ended holds are kept.

@@ -51,7 +51,7 @@ The roles are `patron`, `desk` and `admin`, and each may do all that the one bef
 | `POST /branches`, `POST /titles` | admin | Adds one, from its `name` |
 | `POST /copies` | admin | Adds one, from `barcode`, `title_id`, `home_branch_id` and, optionally, `is_local_only` |
 | `POST /accounts` | admin | Adds one, from `name` and `role` |
-| `POST /accounts/:id/token` | admin | Issues a `token`, which ends the account's last one |
+| `POST /accounts/:id/token` | admin | Issues a `token`, which ends the last one that was issued. It doesn't end `ADMIN_TOKEN` |
 | `PUT /cards/:id` | admin | Gives the account with this id a card, or changes its `cap` |
 | `GET /healthz` | anyone | Says whether the server is up |
 
@@ -67,8 +67,10 @@ A hold's `status` goes from `waiting`, by `in_transit` if need be, to `ready`, a
 - A loan is refused just if the copy is on loan, is due to another card, or is local-only and away from home. The reason that's given is true.
 
 **Proved,** of the desks' answers (src/desk.stet):
-- A check-in's answer is for the hold that was found for the scanned copy. It says to set the copy aside just when it shows that hold as ready.
+- A check-in's answer is for the hold that was found for the scanned copy. It says to set the copy aside just when it shows that hold as ready, which is just when the scan was at the pickup branch. It never says to reshelve a copy that has a hold.
 - A check-out that succeeds isn't one of the loans that are refused above. It shows the hold that was found, if any, as collected by the borrower.
+
+**Proved,** of every route (src/main.stet): nothing is written until the caller's token has been checked again. That the check refuses a replaced token is only tested.
 
 The proofs stop at SQL. They don't show that the right copy, line and counts were read, or that what was decided was saved. The database checks most of that.
 
@@ -78,11 +80,13 @@ The proofs stop at SQL. They don't show that the right copy, line and counts wer
 - A local-only copy is never recorded anywhere but at home, or assigned to a hold that's picked up elsewhere.
 - A hold starts by waiting, keeps its place, isn't deleted while it's open, and stays ended. It gives its copy back only if that's lost, is collected only if that's lent, and expires only if it was ready.
 
-A check sees only what's written, so it would miss a check-in that wrongly left a shelved copy as it was. The checks on the line, and on giving back or collecting a copy, rely on every writer being serializable, as the server is. With all the checks, 16 desks on two servers made about 1,450 check-ins a second.
+A check sees only what's written, so a check-in writes its copy even if nothing changes. The checks on the line, and on giving back or collecting a copy, rely on every writer being serializable, as the server is. With all the checks, 16 desks on two servers made about 1,050 check-ins a second. While Postgres's statistics say that no hold has a copy, as just after an import, they make about 250, until it next analyzes the `hold` table.
 
-**Only tested:** sign-in and roles, that patrons are kept apart, that a title's holds commit in the order of their ids, when a hold expires, the pull list, the demand report, and that a valid request is accepted.
+**Only tested:** sign-in and roles, that patrons are kept apart, that a title's holds commit in the order of their ids and times, when a hold expires, the pull list, the demand report, and that a valid request is accepted.
 - The server is compared with a plain model on generated steps, and searched for a request that gets a 500.
 - Check-ins, check-outs, losses, cancellations, freezes, changes of pickup, lowered caps and expiry are forced to overlap in pairs, and have to act as if they took turns. Check-ins are also raced in a simulation and across two real servers, and crashed partway through.
+- Each route that writes is sent with a token that's replaced partway through.
 - A patron's replies are compared with and without another's waiting hold, apart from placing a hold, which is compared for two titles that the other might want.
 - Each of the database's checks above is sent a write that it has to refuse.
-- A script runs it with 400,000 copies and 150,000 holds. There a check-in took 6 ms, or 0.3 s if it had to pass over 50,000 frozen holds, and a report took 0.3 s or less. By hand, passing over 50,000 cards at their cap took 1 s.
+- A script runs it with 400,000 copies and 150,000 holds. There a check-in took 6 ms, or 0.3 s if it had to pass over 50,000 frozen holds, and a report took about 0.3 s. By hand, passing over 50,000 cards at their cap took 1 s.
+- Another script checks that a long search costs about what a short one does, and that a report's cost doesn't multiply a title's copies by its holds.
