@@ -1,13 +1,7 @@
 # Notes
 
 ## Open questions about the spec
-- **Does a frozen hold count as waiting in the demand report?** Here it doesn't, since it can't take a copy. A hold whose card is at its cap does count.
-- **Does a copy on loan count toward a card's cap?** Here it doesn't. A copy is assigned from the check-in that gives it to a hold until it's collected, or the hold ends.
-- **Does a hold take a copy that's already on a shelf?** Here it does once staff fetch the copy and check it in. Each branch has a pull list of those copies, and they aren't lent to anyone else in the meantime.
-- **May a patron learn how many holds others have placed?** Here they can, since all holds take their ids from one counter. An id doesn't say whose those holds are, or on what.
-- **Should a card's waiting holds be limited?** Here the cap counts only assigned copies. So one card with a cap of 1 can hold any number of titles, and all of their shelved copies are on pull lists and refused to walk-ins until it's assigned one. The alternative is a second limit, on open holds.
-- **Should a copy in transit have a deadline?** Here it has none, so its hold waits, and counts toward the cap, until staff scan the copy or report it lost. The alternative is to list overdue ones for staff, or to put the hold back in line.
-- **Should the first administrator be given tokens?** Here account 1 can be, like any other. That doesn't end `ADMIN_TOKEN`, and changing `ADMIN_TOKEN` doesn't end the issued token, so shutting that account out takes both. The alternative is to refuse to issue it one.
+None.
 
 ## Rules that must always hold
 1. Nobody gets a copy ahead of me if I asked first and could have had it.
@@ -18,6 +12,9 @@
 6. No other patron can see or change my holds.
 7. A copy that nobody collects goes back into circulation.
 8. A token that has been replaced changes nothing, even in a request that had already begun.
+9. Every copy in transit shows on exactly one branch's late list once it's late, until it's scanned or reported lost.
+10. No new hold takes my card over its hold limit, however many I place at once.
+11. Nothing but the current `ADMIN_TOKEN` signs in the first administrator.
 
 ## Other rules
 - A card has at most one open hold on a title. A hold that's placed again goes to the back of the line.
@@ -31,3 +28,10 @@
 - Loans have no due dates or borrowers here. A check-out only records that the copy has left.
 - A set-aside copy that turns up at another branch is sent back, and its week starts again when it arrives.
 - A pull list has every shelved copy that could fill a hold, so one hold may list several. The others drop off once one is checked in.
+- A shelved copy is assigned to a hold only when it's checked in. Until then it isn't lent to anyone else.
+- A frozen hold doesn't count as demand. A hold whose card is at its cap does.
+- A cap counts a copy from the check-in that assigns it until it's collected or its hold ends. Loans don't count.
+- Hold ids come from one counter, so they show how many holds others have placed, though not whose or on what.
+- `too_many_holds` is given only if no other refusal applies. A card that's above its limit keeps its holds, and they're served as usual.
+- Each check-in that answers `send` starts a copy's time in transit again. Being late changes nothing by itself.
+- A copy that was in transit before sendings were recorded counts from that upgrade, and has no `sent_from_branch_id`.
