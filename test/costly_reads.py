@@ -1,15 +1,9 @@
 #!/usr/bin/env python3
 """Reads share the database with the desks, so none may cost far more than its plainest form."""
-import os
-import subprocess
 import time
 from urllib.parse import quote
 
-from service import call, servers
-
-
-def sql(statements):
-    subprocess.run(["psql", "-Xq", os.environ["DATABASE_URL"], "-c", statements], check=True)
+from service import call, servers, sql
 
 
 def cost(path, items=0):

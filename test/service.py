@@ -27,6 +27,10 @@ def call(method, path, body=None, token=TOKEN, server=0):
         raise AssertionError(f"{method} {path}: {error.code} {error.read()}") from None
 
 
+def sql(statements):
+    subprocess.run(["psql", "-Xq", os.environ["DATABASE_URL"], "-c", statements], check=True)
+
+
 def wait_until_up(server):
     for _ in range(600):
         with contextlib.suppress(OSError, AssertionError):
