@@ -64,8 +64,46 @@ def check_reports(reason, cap=1, is_frozen=False, is_local_only=False):
         expect_about_as_cheap(f"the {report} for 301 copies, {reason}", took, plainest[report])
 
 
+def check_pages(kind, status="shelved", is_local_only=False, copies_per_title=1):
+    """A page costs what its own rows do, wherever it is in a list, and however long that grows."""
+    branch = call("POST", "/branches", {"name": f"pages of {kind}"})["id"]
+
+    def add_wanted_copies(count):
+        sql(f"""
+            with patrons as (
+                insert into account (name, role)
+                select 'patron', 'patron' from generate_series(1, {count // copies_per_title})
+                returning id),
+              cards as (insert into card (id, cap) select id, 1 from patrons returning id),
+              titles as (insert into title (name) select id from cards returning id, name),
+              holds as (
+                insert into hold (card_id, title_id, pickup_branch_id)
+                select name::bigint, id, {branch} from titles)
+            insert into copy (barcode, title_id, home_branch_id, is_local_only, status, branch_id)
+              select gen_random_uuid(), id, {branch}, {is_local_only}, '{status}', {branch}
+              from titles, generate_series(1, {copies_per_title});
+            analyze title, copy, card, hold
+            """)
+
+    path = f"/branches/{branch}/pull-list?"
+    add_wanted_copies(200)
+    plainest = cost(path, items=100)
+    add_wanted_copies(20000)
+    after = ""
+    for number in range(202):
+        page = f"{path}after={after}"
+        if number in [0, 100, 201]:
+            expect_about_as_cheap(f"page {number + 1} of 202, {kind}", cost(page, items=100), plainest)
+        after = call("GET", page).get("next")
+    assert after is None
+
+
 with servers(1):
     check_searches()
     check_reports("frozen", is_frozen=True)
     check_reports("local-only", is_local_only=True)
     check_reports("at the cap", cap=0)
+    check_pages("shelved")
+    check_pages("local-only", is_local_only=True)
+    check_pages("ten copies a title", copies_per_title=10)
+    check_pages("set aside", status="set_aside")
