@@ -1,4 +1,6 @@
+import server/db { Db }
 import server/scenarios
+import server/test_db
 import ./scene {
   central, emma, make_copy, make_patron, make_title, north, south, refusal, set_cap, with_library,
 }
@@ -68,6 +70,35 @@ test "a pull list has each copy of a title once, in order, across pages" {
         after = page.text_at("next")
       } else {
         expect not page.contains(`"next"`)
+      }
+    }
+  })
+}
+
+test "a pull list finds its copies among many that nobody can have" {
+  with_library(dee => {
+    _ = make_patron("ann").place(emma, north)
+
+    // The rest are local-only. These are on either side of where a read of the shelves ends.
+    wanted: List<Int> = [1, 130, 131, 390, 391, 2500]
+    with db.Pool = db.new_pool(), Db = test_db.of_scene() {
+      _ = db.execute("""
+        insert into copy (barcode, title_id, home_branch_id, is_local_only, status, branch_id)
+        select n, 1, 1, n <> all({wanted}), 'shelved', 1 from generate_series(1, 3000) n
+        """)
+    }
+
+    for limit in [1, 2, 4, 100] {
+      var after = ""
+      for ids in wanted.chunks(limit) {
+        page = dee.client.get("/branches/{central}/pull-list?limit={limit}&after={after}")
+        expect List.filled_by(page.int_at("items.size"), i => page.int_at("items.{i}.copy_id"))
+          == ids
+        if ids.has(2500) {
+          expect not page.contains(`"next"`)
+        } else {
+          after = page.text_at("next")
+        }
       }
     }
   })
