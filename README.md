@@ -11,7 +11,7 @@ It needs Postgres 14 or later. Build it with `stet build`, and then:
     export ADMIN_TOKEN=$(openssl rand -hex 16)
     kit/bin/with-database tmp/main
 
-That serves http://127.0.0.1:8080 on a development database. To use your own, set `DATABASE_URL` and run `tmp/main` by itself. It makes its tables, and several servers can share them. `HOST` and `PORT` say where it listens, and `HOSTS` lists the names that it answers to. `ADMIN_TOKEN` signs in the first administrator.
+That serves http://127.0.0.1:8080 on a development database. To use your own, set `DATABASE_URL` and run `tmp/main` by itself. It makes its tables, and several servers can share them. `HOST` and `PORT` say where it listens, and `HOSTS` lists the names that it answers to. Only `ADMIN_TOKEN` signs in the first administrator, account 1, so changing it on every server shuts out whoever had it.
 
 In another shell with the same `ADMIN_TOKEN`:
 
@@ -51,7 +51,7 @@ The roles are `patron`, `desk` and `admin`, and each may do all that the one bef
 | `POST /branches`, `POST /titles` | admin | Adds one, from its `name` |
 | `POST /copies` | admin | Adds one, from `barcode`, `title_id`, `home_branch_id` and, optionally, `is_local_only` |
 | `POST /accounts` | admin | Adds one, from `name` and `role` |
-| `POST /accounts/:id/token` | admin | Issues a `token`, which ends the last one that was issued. It doesn't end `ADMIN_TOKEN` |
+| `POST /accounts/:id/token` | admin | Issues a `token`, which ends the last one that was issued. Account 1 gets none, but 409 `uses_admin_token` |
 | `PUT /cards/:id` | admin | Gives the account with this id a card, or changes its `cap` |
 | `GET /healthz` | anyone | Says whether the server is up |
 
@@ -79,6 +79,7 @@ The proofs stop at SQL. They don't show that the right copy, line and counts wer
 - A hold has one copy and a copy one hold. That copy is set aside at the hold's pickup branch if the hold is ready, and otherwise on its way there.
 - A local-only copy is never recorded anywhere but at home, or assigned to a hold that's picked up elsewhere.
 - A hold starts by waiting, keeps its place, isn't deleted while it's open, and stays ended. It gives its copy back only if that's lost, is collected only if that's lent, and expires only if it was ready.
+- Account 1 has no stored token.
 
 A check sees only what's written, so a check-in writes its copy even if nothing changes. The checks on the line, and on giving back or collecting a copy, rely on every writer being serializable, as the server is. With all the checks, 16 desks on two servers made about 1,050 check-ins a second. While Postgres's statistics say that no hold has a copy, as just after an import, they make about 250, until it next analyzes the `hold` table.
 

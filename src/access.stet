@@ -77,7 +77,7 @@ pub Patron is verbs.Caller<Bearer> {
 }
 
 // The first migration adds this account, which is an administrator's.
-const first_admin_id: Str = "1"
+pub const first_admin_id = 1
 
 data TokenOwner is Row { id: Int, role: Role }
 
@@ -90,7 +90,7 @@ pub fn sign_in(request: http.SignInRequest, admin_token: keys.Key) -> auth.SignI
   if proof is not none {
     return auth.by_proof_lookup_with_id(
       proof,
-      _ => :found(Bearer { account_id: first_admin_id, token_hash: none }, Int(Role.admin)),
+      _ => :found(Bearer { account_id: "{first_admin_id}", token_hash: none }, Int(Role.admin)),
       bearer => bearer.account_id,
     )
   }

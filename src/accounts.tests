@@ -1,11 +1,11 @@
 import tasks
-import server/scenarios { anonymous, wait }
+import server/scenarios { anonymous, kill, start, wait }
 import server/test_db
 import ./access { Role }
 import ./overlap
 import ./scene {
   add_person, admin, central, emma, make_copy, make_title, set_cap, with_library, with_server,
-  with_token,
+  with_token, refusal, with_upgraded_server,
 }
 
 with scenarios
@@ -47,6 +47,41 @@ test "a new token ends the last one" {
     token = admin().post("/accounts/{dee.id}/token", "").text_at("token")
     expect dee.client.get("/accounts").status() == 401
     expect with_token("dee", token).get("/accounts").status() == 200
+  })
+}
+
+test "the first administrator is issued no token, and is shut out by changing ADMIN_TOKEN" {
+  with_server(() => {
+    ada = add_person("ada", :admin)
+    for client in [admin(), ada.client] {
+      expect refusal(client.post("/accounts/1/token", "")) == "409 uses_admin_token"
+    }
+
+    kill()
+    start(["ADMIN_TOKEN=the successor's admin token"])
+    expect admin().get("/accounts").status() == 401
+    expect with_token("successor", "the successor's admin token").get("/accounts").status() == 200
+    expect ada.client.get("/accounts").status() == 200
+  })
+}
+
+// Each account's token is its id, 64 times over.
+const issued_tokens: Sql = """
+  insert into account (name, role) values ('ada', 'admin'), ('dee', 'desk');
+  update account set token_hash = sha256(repeat(id::text, 64)::bytea)
+  """
+
+test "an upgrade ends the token that the first administrator was issued, and no other" {
+  with_upgraded_server(23, issued_tokens, () => {
+    [first, ada, dee] = ["1", "2", "3"].map(id => with_token(id, id.repeat(64))) else panic("three")
+    expect first.get("/accounts").status() == 401
+    expect first.post("/accounts", `{"name":"mal","role":"admin"}`).status() == 401
+    for client in [admin(), ada] {
+      expect client.get("/accounts").status() == 200
+      expect refusal(client.post("/accounts/1/token", "")) == "409 uses_admin_token"
+    }
+
+    expect dee.post("/accounts/1/token", "").status() == 403
   })
 }
 

@@ -173,6 +173,15 @@ pub Migrations is db.Schema {
           execute function verify_free_copy()
         """,
     ),
+    // Only ADMIN_TOKEN signs in account 1, so changing that setting shuts out whoever had it.
+    db.step(
+      "end_first_admins_token",
+      """
+        update account set token_hash = null where id = 1;
+        alter table account add constraint first_admin_has_no_token
+          check (id <> 1 or token_hash is null)
+        """,
+    ),
   ]
 }
 

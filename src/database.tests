@@ -69,6 +69,13 @@ test "the database refuses a write that breaks a rule" {
   })
 }
 
+test "the database stores no token for the first administrator" {
+  with_library(_ => {
+    expect outcome(["update account set token_hash = 'x' where id = 1"])
+      == "first_admin_has_no_token"
+  })
+}
+
 // ## A copy and its hold
 
 const tie: Str = "assigned_copy_is_with_its_hold"

@@ -1,6 +1,7 @@
 // Helpers for the tests that run the real server, beside an empty database and on a simulated
 // network and clock.
 import json
+import sql
 import server/db { Schema }
 import server/scenarios { Reply, TestClient, as_user }
 import server/test_db
@@ -12,6 +13,17 @@ const admin_token: Str = "the admin's token for tests"
 
 pub fn with_server(scene: fn()) {
   test_db.run(main.main, database.Migrations.steps, settings: ["ADMIN_TOKEN={admin_token}"], scene)
+}
+
+// Starts the server on rows that a build with only the first `steps` migrations left.
+pub fn with_upgraded_server(steps: Int, old_rows: Sql, scene: fn()) {
+  test_db.run(
+    main.main,
+    database.Migrations.steps[..steps],
+    settings: ["ADMIN_TOKEN={admin_token}"],
+    inserts: [old_rows],
+    scene,
+  )
 }
 
 pub fn with_token(name: Str, token: Str) -> TestClient {
