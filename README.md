@@ -37,8 +37,8 @@ The roles are `patron`, `desk` and `admin`, and each may do all that the one bef
 | Route | Role | What it does |
 |-|-|-|
 | `GET /branches`, `GET /titles?search=` | patron | Lists them |
-| `GET /cards/:id` | patron | Shows a card's `cap`. Staff see anyone's |
-| `POST /holds` | patron | Places a hold, from `title_id` and `pickup_branch_id` |
+| `GET /cards/:id` | patron | Shows a card's `cap` and `hold_limit`. Staff see anyone's |
+| `POST /holds` | patron | Places a hold, from `title_id` and `pickup_branch_id`. Gets 409 `too_many_holds` if the card already has `hold_limit` holds that are waiting, frozen, in transit or ready |
 | `GET /holds?card_id=&title_id=&status=`, `GET /holds/:id` | patron | Shows your holds, earliest first. Staff see everyone's |
 | `PATCH /holds/:id` | patron | Sets `is_frozen` or `pickup_branch_id` on your waiting hold |
 | `DELETE /holds/:id` | patron | Cancels your hold |
@@ -52,7 +52,7 @@ The roles are `patron`, `desk` and `admin`, and each may do all that the one bef
 | `POST /copies` | admin | Adds one, from `barcode`, `title_id`, `home_branch_id` and, optionally, `is_local_only` |
 | `POST /accounts` | admin | Adds one, from `name` and `role` |
 | `POST /accounts/:id/token` | admin | Issues a `token`, which ends the last one that was issued. Account 1 gets none, but 409 `uses_admin_token` |
-| `PUT /cards/:id` | admin | Gives the account with this id a card, or changes its `cap` |
+| `PUT /cards/:id` | admin | Gives the account with this id a card, or changes its `cap` and, optionally, its `hold_limit`. That's 50 on a new card unless it's given |
 | `GET /healthz` | anyone | Says whether the server is up |
 
 A hold's `status` goes from `waiting`, by `in_transit` if need be, to `ready`, and ends as `collected`, `canceled` or `expired`. A list has up to 100 `items`, and a `next` to pass as `?after=` if there are more. A write that repeats an `Idempotency-Key` header gets its first reply, apart from issuing a token. A refusal is JSON with an `error`, and often a `code`.
@@ -79,6 +79,7 @@ The proofs stop at SQL. They don't show that the right copy, line and counts wer
 - A hold has one copy and a copy one hold. That copy is set aside at the hold's pickup branch if the hold is ready, and otherwise on its way there.
 - A local-only copy is never recorded anywhere but at home, or assigned to a hold that's picked up elsewhere.
 - A hold starts by waiting, keeps its place, isn't deleted while it's open, and stays ended. It gives its copy back only if that's lost, is collected only if that's lent, and expires only if it was ready.
+- No new hold takes a card over its hold limit, even in an import.
 - Account 1 has no stored token.
 
 A check sees only what's written, so a check-in writes its copy even if nothing changes. The checks on the line, and on giving back or collecting a copy, rely on every writer being serializable, as the server is. With all the checks, 16 desks on two servers made about 1,050 check-ins a second. While Postgres's statistics say that no hold has a copy, as just after an import, they make about 250, until it next analyzes the `hold` table.

@@ -182,6 +182,20 @@ pub Migrations is db.Schema {
           check (id <> 1 or token_hash is null)
         """,
     ),
+    db.step(
+      "add_hold_limit",
+      "alter table card add column hold_limit bigint not null default 50 check (hold_limit >= 0)",
+    ),
+    // This looks only at new holds, since a limit may be lowered past what a card already has.
+    db_rules.on_insert(
+      "card_stays_within_hold_limit",
+      "hold",
+      """
+        (select hold_limit from card where card.id = new.card_id) >= (
+          select count(*) from hold other
+          where other.card_id = new.card_id and other.status in ('waiting', 'in_transit', 'ready'))
+        """,
+    ),
   ]
 }
 

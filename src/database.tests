@@ -3,7 +3,7 @@ import sql
 import server/db { Db }
 import server/scenarios
 import server/test_db
-import ./scene { central, emma, make_copy, make_patron, make_title, north, with_library }
+import ./scene { central, emma, make_copy, make_patron, make_title, north, set_terms, with_library }
 
 with scenarios
 
@@ -227,5 +227,18 @@ test "a hold keeps its copy unless that's lost, and is collected only if that's 
     back_in_line: sql.Statement = "update hold set status = 'waiting', copy_id = null"
     expect outcome([back_in_line]) == "only_lost_copy_is_taken_back"
     expect outcome([back_in_line, "update copy set status = 'lost' where id = 1"]) == "saved"
+  })
+}
+
+test "the database refuses a new hold past its card's hold limit" {
+  with_library(_ => {
+    (ann, dune) = (make_patron("ann"), make_title("Dune"))
+    ann.set_frozen(ann.place(emma, central), true)
+    for (hold_limit, expected) in [(1, "card_stays_within_hold_limit"), (2, "saved")] {
+      set_terms(ann, 1, hold_limit)
+      expect outcome([
+        "insert into hold (card_id, title_id, pickup_branch_id) values ({ann.id}, {dune}, 1)",
+      ]) == expected
+    }
   })
 }

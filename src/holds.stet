@@ -5,6 +5,7 @@ import sql { Row }
 import server/db { Page, Tx }
 import server/http { Created, MaybeStaff }
 import server/owned
+import server/row
 import server/row_ids { Id }
 import server/verbs { Verbs }
 import ./access { Bearer, Branches, Copies, Patron, Titles }
@@ -59,14 +60,23 @@ fn show_hold(user: MaybeStaff<Bearer>, id: Int) -> Hold {
 }
 
 data NewHold is Json { title_id: Id<Titles>, pickup_branch_id: Id<Branches> }
+data OpenHolds is Row { total: Int, on_title: Int }
 
 fn place_hold(patron: Patron, edit tx: Tx, new: NewHold) -> Created<Hold> {
-  if tx.one<Int>("select id from {access.own_card(patron)}") is none {
-    fail error.conflict("This account has no card.", code: "no_card")
-  }
+  hold_limit = tx.one<Int>("select hold_limit from {access.own_card(patron)}")
+    else fail error.conflict("This account has no card.", code: "no_card")
 
   catalog.check_branch_exists(edit tx, new.pickup_branch_id)
   catalog.check_title_exists(edit tx, new.title_id)
+
+  // A title that the card already holds is refused for that reason, below.
+  open = row.required(tx.one<OpenHolds>("""
+    select count(*) as total, count(*) filter (where title_id = {new.title_id}) as on_title
+    from {access.own_holds(patron)} where status in ('waiting', 'in_transit', 'ready')
+    """))
+  if open.total >= hold_limit and open.on_title == 0 {
+    fail error.conflict("Your card has as many holds as it may.", code: "too_many_holds")
+  }
 
   // A title's holds take turns to get their ids and commit. Otherwise a check-in could see a later
   // hold while an earlier one was still being saved.

@@ -2,7 +2,10 @@
 import json
 import server/scenarios { day, move_clock, wait }
 import server/test_db
-import ./scene { Person, branch_names, make_copy, make_patron, make_title, set_cap, with_library }
+import ./scene {
+  Person, branch_names, make_copy, make_patron, make_title, refusal, set_cap, set_terms,
+  with_library,
+}
 
 with scenarios
 
@@ -20,6 +23,7 @@ pub type Step =
   | move_pickup(Who, TitleId, BranchId)
   | cancel(Who, TitleId)
   | change_cap(Who, Cap)
+  | change_hold_limit(Who, Cap)
   | check_in(WhichCopy, BranchId)
   | check_out(WhichCopy, BranchId, Who)
   | lose(WhichCopy)
@@ -43,7 +47,12 @@ pub data Request {
 }
 
 // Requests are in the order that they were made, and a hold's id is its position plus one.
-pub data Model { books: List<Book>, caps: List<Int>, requests: List<Request> = [] }
+pub data Model {
+  books: List<Book>,
+  caps: List<Int>,
+  hold_limits: Map<Int, Int> = Map(),
+  requests: List<Request> = [],
+}
 
 fn Request.end(edit self, status: Str) {
   self = Request { who: @who, title: @title, pickup: @pickup, status }
@@ -118,6 +127,10 @@ pub fn Model.apply(edit self, step: Step) -> Text {
   match step {
     :place(who, title, pickup) => {
       if @open_request(who, title) is not none { return skipped }
+      open = @requests.count(
+        other => other.who == who and (other.status == "waiting" or other.book is not none)
+      )
+      if open >= (@hold_limits.get(who) else 50) { return "409 too_many_holds" }
       @requests.push(Request { who, title, pickup })
       return "hold {@requests.size}"
     }
@@ -138,6 +151,7 @@ pub fn Model.apply(edit self, step: Step) -> Text {
       return "204"
     }
     :change_cap(who, cap) => @caps[who] = cap
+    :change_hold_limit(who, limit) => @hold_limits[who] = limit
     :check_in(book, here) => return @check_in(book, here)
     :check_out(book, here, who) => return "{@check_out(book, here, who)}"
     :lose(book) => {
@@ -164,7 +178,8 @@ pub fn Model.send(self, step: Step, people: People) -> Text {
   reply = match step {
     :place(who, title, pickup) => {
       if @open_request(who, title) is not none { return skipped }
-      return "hold {patrons[who].place(title, pickup)}"
+      placed = patrons[who].try_place(title, pickup)
+      return if placed.status() == 201 { "hold {placed.int_at("id")}" } else { refusal(placed) }
     }
     :freeze(who, title) | :unfreeze(who, title) => {
       at = @last_request(who, title) else return skipped
@@ -182,6 +197,10 @@ pub fn Model.send(self, step: Step, people: People) -> Text {
     }
     :change_cap(who, cap) => {
       set_cap(patrons[who], cap)
+      return "200"
+    }
+    :change_hold_limit(who, limit) => {
+      set_terms(patrons[who], @caps[who], limit)
       return "200"
     }
     :check_in(book, here) => return dee.check_in("{book}", here)

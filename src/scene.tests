@@ -56,6 +56,11 @@ pub fn set_cap(patron: Person, cap: Int) {
   expect admin().put("/cards/{patron.id}", json.object().put("cap", cap).finish()).status() == 200
 }
 
+pub fn set_terms(patron: Person, cap: Int, hold_limit: Int) {
+  body = json.object().put("cap", cap).put("hold_limit", hold_limit).finish()
+  expect admin().put("/cards/{patron.id}", body).int_at("hold_limit") == hold_limit
+}
+
 pub fn make_patron(name: Str, cap: Int = 5) -> Person {
   patron = add_person(name, :patron)
   set_cap(patron, cap)

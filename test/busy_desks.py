@@ -31,6 +31,26 @@ def together(requests):
     return replies
 
 
+def race_to_hold_limit(limit, tries):
+    """One card asks for that many titles at once, on both servers."""
+    card = call("POST", "/accounts", {"name": "eager", "role": "patron"})["id"]
+    call("PUT", f"/cards/{card}", {"cap": CAP, "hold_limit": limit})
+    token = call("POST", f"/accounts/{card}/token", {})["token"]
+    wanted = [call("POST", "/titles", {"name": "wanted"})["id"] for _ in range(tries)]
+
+    def is_placed(title):
+        try:
+            call("POST", "/holds", {"title_id": title, "pickup_branch_id": 1}, token, title % 2)
+        except AssertionError as refusal:
+            assert ": 409 " in str(refusal) and "too_many_holds" in str(refusal), refusal
+            return False
+        return True
+
+    with ThreadPoolExecutor(tries) as pool:
+        assert sum(pool.map(is_placed, wanted)) == limit
+    assert len(call("GET", f"/holds?card_id={card}")["items"]) == limit
+
+
 with servers(2):
     branches = [call("POST", "/branches", {"name": f"branch {n}"})["id"] for n in range(BRANCHES)]
     titles = [call("POST", "/titles", {"name": f"title {n}"})["id"] for n in range(TITLES)]
@@ -67,3 +87,6 @@ with servers(2):
     for hold in holds:
         if hold["status"] == "waiting" and hold["id"] < last_filled[hold["title_id"]]:
             assert assigned[hold["card_id"]] == CAP, f"hold {hold['id']} was wrongly passed over"
+
+    race_to_hold_limit(3, tries=8)
+    race_to_hold_limit(50, tries=80)
