@@ -47,6 +47,7 @@ The roles are `patron`, `desk` and `admin`, and each may do all that the one bef
 | `POST /losses` | desk | Marks the copy with this `barcode` as lost until it's next scanned. Its hold goes back to its place in line |
 | `GET /branches/:id/pull-list` | desk | Lists the copies to fetch and check in: shelved ones that a hold could have, and set-aside ones whose hold has ended |
 | `GET /branches/:id/demand` | desk | Ranks titles by the holds waiting at the branch per copy able to serve it. Those with no such copy come first, with a null `holds_per_copy` |
+| `GET /branches/:id/late-transits?days=` | desk | Lists the copies in transit to the branch that were sent at least `days` times 24 hours ago (0 to 365, or 5 if left out), oldest first. Each has its `sent_at`, `sent_from_branch_id` and any `hold_id` |
 | `GET /copies?title_id=`, `GET /accounts` | desk | Lists them |
 | `POST /branches`, `POST /titles` | admin | Adds one, from its `name` |
 | `POST /copies` | admin | Adds one, from `barcode`, `title_id`, `home_branch_id` and, optionally, `is_local_only` |
@@ -84,7 +85,7 @@ The proofs stop at SQL. They don't show that the right copy, line and counts wer
 
 A check sees only what's written, so a check-in writes its copy even if nothing changes. The checks on the line, and on giving back or collecting a copy, rely on every writer being serializable, as the server is. With all the checks, 16 desks on two servers made about 1,050 check-ins a second. While Postgres's statistics say that no hold has a copy, as just after an import, they make about 250, until it next analyzes the `hold` table.
 
-**Only tested:** sign-in and roles, that patrons are kept apart, that a title's holds commit in the order of their ids and times, when a hold expires, the pull list, the demand report, and that a valid request is accepted.
+**Only tested:** sign-in and roles, that patrons are kept apart, that a title's holds commit in the order of their ids and times, when a hold expires, the pull list, the demand report, the late list, and that a valid request is accepted.
 - The server is compared with a plain model on generated steps, and searched for a request that gets a 500.
 - Check-ins, check-outs, losses, cancellations, freezes, changes of pickup, lowered caps and expiry are forced to overlap in pairs, and have to act as if they took turns. Check-ins are also raced in a simulation and across two real servers, and crashed partway through.
 - Each route that writes is sent with a token that's replaced partway through.

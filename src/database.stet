@@ -196,6 +196,14 @@ pub Migrations is db.Schema {
           where other.card_id = new.card_id and other.status in ('waiting', 'in_transit', 'ready'))
         """,
     ),
+    db.step("record_sendings", record_sendings),
+    db.step(
+      "index_transits",
+      """
+        create index concurrently if not exists copy_in_transit on copy (branch_id, sent_at, id)
+          where status = 'in_transit'
+        """,
+    ),
   ]
 }
 
@@ -281,4 +289,28 @@ const account_for_copies: Sql = """
   create constraint trigger verify_released_copy after update on hold initially deferred
     for each row when (new.status = 'collected' or (old.copy_id is not null and new.copy_id is null))
     execute function verify_released_copy()
+  """
+
+// A copy has a `sent_at` just while it's in transit, whoever writes it. So one that an import or an
+// older build sends can't be missing from the late list.
+const record_sendings: Sql = """
+  alter table copy
+    add column sent_at timestamptz,
+    add column sent_from_branch_id bigint references branch;
+
+  create function time_transit() returns trigger language plpgsql as $$
+  begin
+    if new.status = 'in_transit' then
+      new.sent_at := coalesce(new.sent_at, now());
+    else
+      new.sent_at := null;
+      new.sent_from_branch_id := null;
+    end if;
+    return new;
+  end $$;
+
+  create trigger time_transit before insert or update on copy for each row
+    when (new.status = 'in_transit' or new.sent_at is not null) execute function time_transit();
+
+  update copy set sent_at = now() where status = 'in_transit'
   """

@@ -111,6 +111,16 @@ test "a local-only copy can't be assigned to a hold that's picked up away from i
   })
 }
 
+test "a copy is on the late list even if no check-in sent it" {
+  with_library(dee => {
+    make_copy("E1", emma, central)
+    expect dee.check_in("E1", central) == "reshelve at Central"
+    expect outcome(["update copy set status = 'in_transit'"]) == "saved"
+    page = dee.late_page(central, "days=0")
+    expect page.int_at("items.size") == 1 and not page.contains("sent_from_branch_id")
+  })
+}
+
 // ## The line
 
 // Lends a copy as a check-out does, to a hold or to a walk-in, but without asking whose turn it is.

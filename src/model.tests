@@ -34,7 +34,14 @@ const skipped: Str = "skipped"
 
 // ## The model
 
-pub data Book { title: Int, home: Int, is_local: Bool, at: Int, status: Text = "shelved" }
+pub data Book {
+  title: Int,
+  home: Int,
+  is_local: Bool,
+  at: Int,
+  status: Text = "shelved",
+  days_since_scan: Int = 0,
+}
 
 pub data Request {
   who: Int,
@@ -90,6 +97,7 @@ fn Model.check_in(edit self, book: Int, here: Int) -> Text {
   to = if found is some(at) { @requests[at].pickup } else { @books[book].home }
   (name, is_here) = (branch_names[to - 1], to == here)
   @books[book].at = to
+  @books[book].days_since_scan = 0
   @books[book].status = "in_transit"
   at = found else {
     if is_here { @books[book].status = "shelved" }
@@ -159,9 +167,12 @@ pub fn Model.apply(edit self, step: Step) -> Text {
       if @holder(book) is some(at) { @requests[at].end("waiting") }
       return "204"
     }
-    :pass_four_days => for edit request in @requests {
-      if request.status == "ready" { request.days_ready += 4 }
-      if request.days_ready >= 7 { request.end("expired") }
+    :pass_four_days => {
+      for edit book in @books { book.days_since_scan += 4 }
+      for edit request in @requests {
+        if request.status == "ready" { request.days_ready += 4 }
+        if request.days_ready >= 7 { request.end("expired") }
+      }
     }
   }
 
@@ -264,6 +275,16 @@ fn Model.compare_lists(self, dee: Person, branch: Int) {
   }
 
   expect dee.pull_list(branch) == pulls
+
+  for days in [0, 3] {
+    var late = List<Text>()
+    for number, book in @books {
+      is_coming = book.status == "in_transit" and book.at == branch
+      if is_coming and book.days_since_scan >= days { late.push("{number}") }
+    }
+
+    expect dee.late_list(branch, "days={days}").sorted() == late
+  }
 
   // Each is a title, its waiting holds and its copies.
   var demand = List<(Int, Int, Int)>()

@@ -12,6 +12,7 @@ import ./catalog { CopyStatus }
 pub fn add_routes(edit router: http.Router<Bearer>) {
   router.query("GET /branches/:id/pull-list", pull_list)
   router.query("GET /branches/:id/demand", demand)
+  router.query("GET /branches/:id/late-transits", late_transits)
 }
 
 // ## The pull list
@@ -174,4 +175,41 @@ fn demand(
           and (not copy.is_local_only or copy.home_branch_id = {id})) supply
     """
   tx.page<Demand>(titles, "holds_per_copy desc, waiting_holds desc, title_id desc", paging.page())
+}
+
+// ## Late transits
+
+data Transit is Json, Row {
+  copy_id: Id<Copies>,
+  barcode: Text,
+  title_id: Id<Titles>,
+  title: Text,
+  sent_at: Moment,
+  sent_from_branch_id: Id<Branches>?,  // None if it was sent before that was recorded.
+  hold_id: Int?,
+}
+
+type Days = Int where 0 <= it <= 365
+data Lateness is http.Query { days: Days = 5 }
+
+// The copies that have been on their way to the branch for at least that long, oldest first. The
+// database's clock also timed their sending, so the servers' clocks needn't agree.
+fn late_transits(
+  staff: Staff<Bearer>,
+  edit tx: Tx,
+  id: Id<Branches>,
+  lateness: Lateness,
+  paging: owned.Wanted<100>,
+) -> Page<Transit> {
+  catalog.check_branch_exists(edit tx, id)
+  transits: sql.Rows<Transit> = """
+    select copy.id as copy_id, copy.barcode, copy.title_id, title.name as title, copy.sent_at,
+      copy.sent_from_branch_id, (
+        select hold.id from {access.holds_for_staff(staff)}
+        where hold.copy_id = copy.id and hold.status in ('in_transit', 'ready')) as hold_id
+    from {access.copies_for_staff(staff)} join {access.titles()} on title.id = copy.title_id
+    where copy.branch_id = {id} and copy.status = 'in_transit'
+      and copy.sent_at <= now() - {lateness.days} * interval '24 hours'
+    """
+  tx.page<Transit>(transits, "sent_at, copy_id", paging.page())
 }

@@ -1,8 +1,9 @@
 import server/db { Db }
-import server/scenarios
+import server/scenarios { day, move_clock }
 import server/test_db
 import ./scene {
   central, emma, make_copy, make_patron, make_title, north, south, refusal, set_cap, with_library,
+  admin, with_upgraded_server,
 }
 
 with scenarios
@@ -156,9 +157,107 @@ test "demand ranks titles by holds per copy, across pages" {
 test "a report needs staff and a known branch" {
   with_library(dee => {
     ann = make_patron("ann")
-    for report in ["pull-list", "demand"] {
+    for report in ["pull-list", "demand", "late-transits"] {
       expect ann.client.get("/branches/{central}/{report}").status() == 403
       expect refusal(dee.client.get("/branches/99/{report}")) == "404 unknown_branch"
+    }
+  })
+}
+
+// ## Late transits
+
+test "a copy is on its destination's late list after five days, until it's reported lost" {
+  with_library(dee => {
+    for barcode in ["E1", "E2"] { make_copy(barcode, emma, central) }
+    ann = make_patron("ann")
+    (hold, _) = (ann.place(emma, north), make_patron("bob").place(emma, north))
+    move_clock(2h)
+    expect dee.check_in("E1", central) == "send to North for hold {hold}"
+    page = dee.late_page(north, "days=0")
+    sent_at = page.text_at("items.0.sent_at")
+    expect sent_at.starts_with("2027-03-01T11:00")
+    expect page.json_at("items").replace(sent_at, "T")
+      == `[{"copy_id":1,"barcode":"E1","title_id":1,"title":"Emma","sent_at":"T",`
+        + `"sent_from_branch_id":1,"hold_id":1}]`
+
+    move_clock(119h)
+    expect dee.late_list(north) == [] and dee.late_list(central, "days=0") == []
+    move_clock(1h)
+    expect dee.late_page(north).json_at("items") == page.json_at("items")
+    expect ann.status_of(hold) == "in_transit" and dee.late_list(central, "days=0") == []
+
+    expect dee.report_loss("E1").status() == 204
+    expect dee.late_list(north, "days=0") == []
+    expect dee.check_in("E2", north) == "set_aside at North for hold {hold}"
+  })
+}
+
+test "a late list has copies with no hold, in order of their latest sending" {
+  with_library(dee => {
+    for barcode in ["E1", "E2"] { make_copy(barcode, emma, central) }
+    expect dee.check_in("E2", north) == "send to Central"
+    move_clock(1h)
+    expect dee.check_in("E1", north) == "send to Central"
+    move_clock(day * 6)
+    expect dee.late_list(central) == ["E2", "E1"]
+    page = dee.late_page(central)
+    for at in 0..2 {
+      expect page.int_at("items.{at}.sent_from_branch_id") == north
+    }
+
+    expect not page.contains("hold_id")
+    after = dee.late_page(central, "limit=1").text_at("next")
+    expect dee.late_list(central, "after={after}") == ["E1"]
+
+    expect dee.check_in("E2", north) == "send to Central"
+    expect dee.late_list(central) == ["E1"] and dee.late_list(central, "days=0") == ["E1", "E2"]
+    expect dee.check_in("E1", central) == "reshelve at Central"
+    expect dee.late_list(central) == [] and dee.late_list(central, "days=0") == ["E2"]
+    expect dee.check_in("E2", south) == "send to Central"
+    expect dee.late_page(central, "days=0").int_at("items.0.sent_from_branch_id") == south
+  })
+}
+
+test "a copy stays on the late list when its hold is canceled" {
+  with_library(dee => {
+    make_copy("E1", emma, central)
+    ann = make_patron("ann")
+    hold = ann.place(emma, north)
+    expect dee.check_in("E1", central) == "send to North for hold {hold}"
+    sent_at = dee.late_page(north, "days=0").text_at("items.0.sent_at")
+    move_clock(1h)
+    expect ann.client.delete("/holds/{hold}").status() == 204
+    page = dee.late_page(north, "days=0")
+    expect page.text_at("items.0.sent_at") == sent_at and not page.contains("hold_id")
+  })
+}
+
+test "a late list takes a whole number of days, from 0 to 365" {
+  with_library(dee => {
+    expect dee.late_list(north, "days=365") == []
+    for days in ["-1", "366", "x", "1.5", ""] {
+      expect dee.late_page(north, "days={days}").status() == 400
+    }
+  })
+}
+
+const copies_on_their_way: Sql = """
+  insert into branch (name) values ('Central');
+  insert into title (name) values ('Emma');
+  insert into copy (barcode, title_id, home_branch_id, is_local_only, status, branch_id)
+  values ('E2', 1, 1, false, 'in_transit', 1), ('E1', 1, 1, false, 'in_transit', 1)
+  """
+
+test "a late list counts copies that were already in transit from the upgrade" {
+  with_upgraded_server(23, copies_on_their_way, () => {
+    move_clock(1h)
+    path = "/branches/{central}/late-transits?days=0&limit=1"
+    first = admin().get(path)
+    second = admin().get("{path}&after={first.text_at("next")}")
+    for at, page in [first, second] {
+      expect page.int_at("items.0.copy_id") == at + 1
+      expect page.text_at("items.0.sent_at").starts_with("2027-03-01T09:00")
+      expect not page.contains("sent_from_branch_id")
     }
   })
 }

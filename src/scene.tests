@@ -134,8 +134,18 @@ pub fn Person.report_loss(self, barcode: Str) -> Reply {
   @client.post("/losses", json.object().put("barcode", barcode).finish())
 }
 
-// The barcodes on a branch's pull list.
-pub fn Person.pull_list(self, branch_id: Int) -> List<Text> {
-  page = @client.get("/branches/{branch_id}/pull-list")
+fn barcodes(page: Reply) -> List<Text> {
   List.filled_by(page.int_at("items.size"), i => page.text_at("items.{i}.barcode"))
+}
+
+pub fn Person.pull_list(self, branch_id: Int) -> List<Text> {
+  barcodes(@client.get("/branches/{branch_id}/pull-list"))
+}
+
+pub fn Person.late_page(self, branch_id: Int, query: Str = "") -> Reply {
+  @client.get("/branches/{branch_id}/late-transits?{query}")
+}
+
+pub fn Person.late_list(self, branch_id: Int, query: Str = "") -> List<Text> {
+  barcodes(@late_page(branch_id, query))
 }
