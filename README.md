@@ -88,8 +88,11 @@ A check sees only what's written, so a check-in writes its copy even if nothing 
 **Only tested:** sign-in and roles, that patrons are kept apart, that a title's holds commit in the order of their ids and times, when a hold expires, the pull list, the demand report, the late list, and that a valid request is accepted.
 - The server is compared with a plain model on generated steps, and searched for a request that gets a 500.
 - Check-ins, check-outs, losses, cancellations, freezes, changes of pickup, lowered caps and expiry are forced to overlap in pairs, and have to act as if they took turns. Check-ins are also raced in a simulation and across two real servers, and crashed partway through.
+- One card's holds are raced to its hold limit, in forced overlaps and across two real servers.
+- The upgrade is run on rows from before hold limits and late lists, including a token that was issued to account 1.
 - Each route that writes is sent with a token that's replaced partway through.
 - A patron's replies are compared with and without another's waiting hold, apart from placing a hold, which is compared for two titles that the other might want.
 - Each of the database's checks above is sent a write that it has to refuse.
-- A script runs it with 400,000 copies and 150,000 holds. There a check-in took 6 ms, or 0.3 s if it had to pass over 50,000 frozen holds, and a report took about 0.3 s. By hand, passing over 50,000 cards at their cap took 1 s.
-- Another script checks that a long search costs about what a short one does, and that a report's cost doesn't multiply a title's copies by its holds.
+- A script runs it with 400,000 copies and 150,000 holds. There a check-in took 6 ms, or 0.3 s if it had to pass over 50,000 frozen holds, and a report took at most about 0.3 s. By hand, passing over 50,000 cards at their cap took 1 s.
+- Another script checks that a long search costs about what a short one does, that a report's cost doesn't multiply a title's copies by its holds, and that a pull list's page costs no more as the list grows.
+- A third reads a pull list of 9,000 rows, among 500,000 copies and 200,000 holds. All of its pages took under a second.

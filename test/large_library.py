@@ -1,10 +1,8 @@
 #!/usr/bin/env python3
 """A city's library: 100,000 titles, 400,000 copies, 100,000 cards and 150,000 waiting holds."""
-import os
-import subprocess
 import time
 
-from service import call, servers
+from service import call, servers, sql
 
 # Title 1's line is 50,000 long, and all but its last hold are frozen.
 SEED = """
@@ -31,7 +29,7 @@ def timed(method, path, body=None):
 
 
 with servers(1):
-    subprocess.run(["psql", "-Xq", os.environ["DATABASE_URL"], "-c", SEED], check=True)
+    sql(SEED)
 
     pulls = timed("GET", "/branches/1/pull-list")
     assert pulls["items"][0]["barcode"] == "copy 0" and len(pulls["items"]) == 100
@@ -59,3 +57,14 @@ with servers(1):
     assert call("POST", "/copies", copy)["barcode"] == longest[:100]
     call("PUT", "/cards/1", {"cap": 1_000_000})
     assert timed("POST", "/holds", {"title_id": 1, "pickup_branch_id": 1})["id"] == 150001
+
+    # 100,000 copies that were all sent at the same moment.
+    sql("""
+        insert into copy (barcode, title_id, home_branch_id, is_local_only, status, branch_id)
+          select 'sent ' || n, n, 3, false, 'in_transit', 3 from generate_series(1, 100000) n;
+        analyze copy
+        """)
+    late = timed("GET", "/branches/3/late-transits?days=0")
+    late = timed("GET", f"/branches/3/late-transits?days=0&after={late['next']}")
+    assert [row["barcode"] for row in late["items"]] == [f"sent {n}" for n in range(101, 201)]
+    assert timed("GET", "/branches/3/late-transits?days=365")["items"] == []
