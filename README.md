@@ -93,6 +93,6 @@ A check sees only what's written, so a check-in writes its copy even if nothing 
 - Each route that writes is sent with a token that's replaced partway through.
 - A patron's replies are compared with and without another's waiting hold, apart from placing a hold, which is compared for two titles that the other might want.
 - Each of the database's checks above is sent a write that it has to refuse.
-- A script runs it with 400,000 copies and 150,000 holds. There a check-in took 6 ms, or 0.3 s if it had to pass over 50,000 frozen holds, and a report took at most about 0.3 s. By hand, passing over 50,000 cards at their cap took 1 s.
+- A script runs it with 400,000 copies and 150,000 holds. There a check-in took 6 ms, or 0.3 s if it had to pass over 50,000 frozen holds, and the demand report took about 0.4 s. By hand, passing over 50,000 cards at their cap took 1 s.
 - Another script checks that a long search costs about what a short one does, that a report's cost doesn't multiply a title's copies by its holds, and that a pull list's page costs no more as the list grows.
 - A third reads a pull list of 9,000 rows, among 500,000 copies and 200,000 holds. All of its pages took under a second.
