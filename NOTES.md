@@ -4,7 +4,7 @@
 None.
 
 ## Rules that must always hold
-1. Nobody gets a copy ahead of me if I asked first and could have had it.
+1. Nobody gets a copy ahead of me if I asked first and could have had it, unless it was lent from the shelf and another is earmarked for me. That holds however many desks lend at once.
 2. If I'm passed over, I keep my place in line.
 3. My hold is never given two copies, and my copy is never given to anyone else, however many desks check in at once.
 4. A local-only copy is never sent or lent anywhere but at its home branch.
@@ -15,6 +15,8 @@ None.
 9. Every copy in transit shows on exactly one branch's late list once it's late, until it's scanned or reported lost.
 10. No new hold takes my card over its hold limit, however many I place at once.
 11. Nothing but the current `ADMIN_TOKEN` signs in the first administrator.
+12. My hold has an earmark whenever it's eligible for an available copy that no earlier hold has earmarked.
+13. The pull lists never ask for two copies for my hold, or for more than my card has room for.
 
 ## Other rules
 - A card has at most one open hold on a title. A hold that's placed again goes to the back of the line.
@@ -24,11 +26,16 @@ None.
 - A patron may make 300 changes to holds in 10 minutes on each server, and then gets 429. Ended holds are kept.
 - Once a copy is assigned, it stays with that hold, even if an earlier hold is unfrozen or the card's cap is lowered. If it's checked in at the wrong branch, it's sent on.
 - Desk staff aren't tied to a branch. Each scan says where it's made.
-- A patron whose hold would get a copy may take it at any branch that can lend it, which fulfils the hold. Borrowing any other copy leaves their hold as it is.
+- A patron whose hold would get a copy may take it at any branch that can lend it, which fulfils the hold. So does borrowing any shelved copy that their waiting hold is eligible for. Borrowing any other copy leaves their hold as it is.
 - Loans have no due dates or borrowers here. A check-out only records that the copy has left.
 - A set-aside copy that turns up at another branch is sent back, and its week starts again when it arrives.
-- A pull list has every shelved copy that could fill a hold, so one hold may list several. The others drop off once one is checked in.
-- A shelved copy is assigned to a hold only when it's checked in. Until then it isn't lent to anyone else.
+- A shelved copy is available unless it's skipped or its branch isn't pulling. A skip lasts 72 hours from the latest one, or until the copy is checked in, lent or reported lost.
+- A title's waiting holds, earliest first, each earmark one available copy that they're eligible for: a local-only one at the pickup branch, or else another there, or else any. Ties go to the lower `copy_id`.
+- Earmarks follow from how things stand now. They don't count toward a cap, and patrons don't see them.
+- A pull list has a shelved copy only if it's earmarked. A card's room is its cap less its assigned copies, and only that many of its earmarks are listed, earliest hold first. The rest keep their copies, unlisted.
+- A branch that isn't pulling still lists its set-aside copies whose holds have ended.
+- A shelved copy is assigned to a hold only when it's checked in, and then to the earliest eligible hold, whatever it was earmarked for.
+- A shelved copy is always lent to the earliest eligible hold's card. Anyone else may have it unless it's earmarked for another card's hold. For that decision, the scanned copy counts as available.
 - A frozen hold doesn't count as demand. A hold whose card is at its cap does.
 - A cap counts a copy from the check-in that assigns it until it's collected or its hold ends. Loans don't count.
 - Hold ids come from one counter, so they show how many holds others have placed, though not whose or on what.
