@@ -1,0 +1,69 @@
+// Which shelved copy is meant for which waiting hold. These functions only decide, and touch no
+// table.
+import sql { Row }
+import server/row_ids { Id }
+import ./access { Branches, Copies }
+import ./queue { Candidate }
+
+// A local-only copy's branch is its home.
+pub data ShelvedCopy is Row { id: Id<Copies>, branch_id: Id<Branches>, is_local_only: Bool }
+
+// ## Earmarking a title's copies
+
+spec fn is_eligible(hold: Candidate, item: ShelvedCopy) -> Bool {
+  not hold.is_frozen
+    and hold.assigned < hold.cap
+    and (not item.is_local_only or item.branch_id == hold.pickup_branch_id)
+}
+
+// A hold prefers the copy with the lower rank.
+spec fn rank(hold: Candidate, item: ShelvedCopy) -> Int {
+  if item.branch_id != hold.pickup_branch_id { 3 } else if item.is_local_only { 1 } else { 2 }
+}
+
+// Takes a title's waiting holds and its available copies, each in order of id. For each hold,
+// returns the position of the copy that it earmarks, if any.
+pub fn choose(line: [Candidate], copies: [ShelvedCopy]) -> List<Size?> {
+  var chosen = List<Size?>(), shelf = Shelf.new(copies)
+  for hold in line { chosen.push(shelf.take_best(hold)) }
+  chosen
+}
+
+type Wish = local_only_at(Id<Branches>) | any_at(Id<Branches>) | able_to_travel
+
+fn ShelvedCopy.meets(self, wish: Wish) -> Bool {
+  match wish {
+    :local_only_at(branch_id) => @branch_id == branch_id and @is_local_only
+    :any_at(branch_id) => @branch_id == branch_id
+    :able_to_travel => not @is_local_only
+  }
+}
+
+// `searched` is how far each wish has been looked for, so that a title's cost doesn't multiply its
+// copies by its holds.
+type Shelf { copies: [ShelvedCopy], is_taken: List<Bool>, searched: Map<Wish, Size> }
+
+fn Shelf.new(copies: [ShelvedCopy]) -> Shelf {
+  Shelf { copies, is_taken: List.filled(copies.size, false), searched: Map() }
+}
+
+fn Shelf.take_best(edit self, hold: Candidate) -> Size? {
+  if hold.is_frozen or hold.assigned >= hold.cap { return none }
+  @take_first(:local_only_at(hold.pickup_branch_id))
+    else @take_first(:any_at(hold.pickup_branch_id))
+    else @take_first(:able_to_travel)
+}
+
+fn Shelf.take_first(edit self, wish: Wish) -> Size? {
+  start = @searched.get(wish) else 0
+  for at in start..@copies.size {
+    if not @is_taken[at] and @copies[at].meets(wish) {
+      @is_taken[at] = true
+      @searched[wish] = at
+      return at
+    }
+  }
+
+  @searched[wish] = @copies.size
+  none
+}
