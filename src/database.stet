@@ -204,6 +204,15 @@ pub Migrations is db.Schema {
           where status = 'in_transit'
         """,
     ),
+    // This has a branch's holds in order, and also serves the demand report.
+    db.step(
+      "index_lines_by_branch",
+      """
+        create index concurrently if not exists line_at_branch
+          on hold (pickup_branch_id, title_id, id) where status = 'waiting' and not is_frozen
+        """,
+    ),
+    db.step("drop_demand_index", "drop index concurrently if exists waiting_at_branch"),
   ]
 }
 

@@ -21,9 +21,40 @@ spec fn rank(hold: Candidate, item: ShelvedCopy) -> Int {
   if item.branch_id != hold.pickup_branch_id { 3 } else if item.is_local_only { 1 } else { 2 }
 }
 
+spec fn is_as_good(hold: Candidate, copies: [ShelvedCopy], at: Int, other: Int) -> Bool {
+  copies.get(at) is some(a)
+    and copies.get(other) is some(b)
+    and (rank(hold, a) < rank(hold, b) or (rank(hold, a) == rank(hold, b) and at <= other))
+}
+
+// Whether no hold before `place` has earmarked the copy.
+spec fn is_free(chosen: [Size?], place: Int, at: Int) -> Bool {
+  every earlier in 0..chosen.size {
+    if earlier < place and chosen[earlier] is some(taken) { taken != at }
+  }
+}
+
 // Takes a title's waiting holds and its available copies, each in order of id. For each hold,
 // returns the position of the copy that it earmarks, if any.
 pub fn choose(line: [Candidate], copies: [ShelvedCopy]) -> List<Size?> {
+  claim result.size == line.size
+
+  // A hold only earmarks a copy that it's eligible for, and no copy is earmarked twice.
+  claim every place in 0..line.size {
+    if result[place] is some(at) {
+      at < copies.size and is_eligible(line[place], copies[at]) and is_free(result, place, at)
+    }
+  }
+
+  // If a hold could have a copy that no earlier hold has earmarked, it has that one or a better.
+  claim every place in 0..line.size {
+    every other in 0..copies.size {
+      if is_eligible(line[place], copies[other]) and is_free(result, place, other) {
+        result[place] is some(at) and is_as_good(line[place], copies, at, other)
+      }
+    }
+  }
+
   var chosen = List<Size?>(), shelf = Shelf.new(copies)
   for hold in line { chosen.push(shelf.take_best(hold)) }
   chosen

@@ -79,17 +79,48 @@ fn Model.last_request(self, who: Int, title: Int) -> Int? {
 
 fn Model.holder(self, book: Int) -> Int? { @requests.find_where(request => request.book == book) }
 
+fn Model.room(self, who: Int) -> Int {
+  @caps[who] - @requests.count(request => request.who == who and request.book is not none)
+}
+
+fn Model.could_have(self, request: Request, book: Int) -> Bool {
+  if request.title != @books[book].title or request.status != "waiting" { return false }
+  if request.is_frozen { return false }
+  if @books[book].is_local and request.pickup != @books[book].home { return false }
+  @room(request.who) > 0
+}
+
 fn Model.entitled(self, book: Int) -> Int? {
-  if @holder(book) is some(at) { return at }
+  @holder(book) else @requests.find_where(request => @could_have(request, book))
+}
+
+// The request that each earmarked book is for.
+fn Model.earmarks(self) -> Map<Int, Int> {
+  var marks = Map<Int, Int>()
   for at, request in @requests {
-    if request.title != @books[book].title or request.status != "waiting" { continue }
-    if request.is_frozen { continue }
-    if @books[book].is_local and request.pickup != @books[book].home { continue }
-    has = @requests.count(other => other.who == request.who and other.book is not none)
-    if has < @caps[request.who] { return at }
+    var choices = List<(Bool, Bool, Int)>()
+    for number, book in @books {
+      if book.status == "shelved" and not marks.has(number) and @could_have(request, number) {
+        choices.push((book.at != request.pickup, not book.is_local, number))
+      }
+    }
+
+    if choices.min() is some(best) { marks[best.2] = at }
   }
 
-  none
+  marks
+}
+
+fn Model.pull_list(self, branch: Int) -> List<Text> {
+  marks = @earmarks()
+  var pulls = List<Text>()
+  for number, book in @books {
+    if book.at != branch { continue }
+    if book.status == "set_aside" and @holder(number) is none { pulls.push("{number}") }
+    if marks.get(number) is some(at) { pulls.push("{number} for hold {at + 1}") }
+  }
+
+  pulls
 }
 
 fn Model.check_in(edit self, book: Int, here: Int) -> Text {
@@ -267,14 +298,7 @@ fn Model.compare_lists(self, dee: Person, branch: Int) {
   holds = dee.client.get("/holds")
   for at, request in @requests { expect holds.text_at("items.{at}.status") == request.status }
 
-  var pulls = List<Text>()
-  for number, book in @books {
-    is_wanted = book.status == "shelved" and @entitled(number) is not none
-    is_left = book.status == "set_aside" and @holder(number) is none
-    if book.at == branch and (is_wanted or is_left) { pulls.push("{number}") }
-  }
-
-  expect dee.pull_list(branch) == pulls
+  expect dee.pull_list(branch) == @pull_list(branch)
 
   for days in [0, 3] {
     var late = List<Text>()

@@ -8,6 +8,7 @@ import server/row_ids { Id }
 import server/verbs { Verbs }
 import ./access { Bearer, Branches, Copies, Titles }
 import ./catalog { CopyStatus }
+import ./shelves
 
 pub fn add_routes(edit router: http.Router<Bearer>) {
   router.query("GET /branches/:id/pull-list", pull_list)
@@ -23,10 +24,11 @@ data Pull is Json, Row {
   title_id: Id<Titles>,
   title: Text,
   status: CopyStatus,  // Which shelf it's on.
+  hold_id: Int?,       // The hold that a shelved copy is earmarked for.
 }
 
 // The copies to fetch and check in: those set aside for a hold that has since ended, and those on
-// the open shelves that a hold could have now.
+// the open shelves that are earmarked.
 fn pull_list(
   staff: Staff<Bearer>,
   edit tx: Tx,
@@ -34,11 +36,12 @@ fn pull_list(
   paging: owned.Wanted<100>,
 ) -> Page<Pull> {
   catalog.check_branch_exists(edit tx, id)
-  copy_ids = find_pulls(edit tx, staff, id, paging.page())
+  found = find_pulls(edit tx, staff, id, paging.page())
   pulls: sql.Rows<Pull> = """
-    select copy.id as copy_id, copy.barcode, copy.title_id, title.name as title, copy.status
+    select copy.id as copy_id, copy.barcode, copy.title_id, title.name as title, copy.status,
+      ({found.values()}::bigint[])[array_position({found.keys()}::bigint[], copy.id)] as hold_id
     from {access.copies_for_staff(staff)} join {access.titles()} on title.id = copy.title_id
-    where copy.id = any({copy_ids})
+    where copy.id = any({found.keys()})
     """
   tx.page<Pull>(pulls, "copy_id", paging.page())
 }
@@ -49,29 +52,27 @@ const max_copies_per_read = 1000
 
 // Goes along the shelves from where the page starts, until it has more copies than the page holds.
 // It reads a title's line once, however many copies that has. A single statement can be relied on
-// to do either of those, but not both.
+// to do either of those, but not both. Each copy comes with the hold that has earmarked it, if any.
 fn find_pulls(
   edit tx: Tx,
   staff: Staff<Bearer>,
   branch_id: Id<Branches>,
   page: PageRequest,
-) -> List<Id<Copies>> {
-  var pulls = List<Id<Copies>>(), asked = Set<Id<Titles>>(), wants = Map<Id<Titles>, Want>()
+) -> Map<Id<Copies>, Int?> {
+  var pulls = Map<Id<Copies>, Int?>(), asked = Set<Id<Titles>>(), hold_ids = Map<Id<Copies>, Int>()
   var stretch = PageRequest { after: page.after, limit: copies_in_first_read }
   loop {
     shelf = tx.page<FreeCopy>(free_copies(staff, branch_id), "copy_id", stretch)
     shelved = shelf.items.filter(item => item.status == :shelved)
     new_titles = Set.of(shelved.map(item => item.title_id)).difference(asked)
-    for want in find_wants(edit tx, staff, branch_id, new_titles.keys()) {
-      wants[want.title_id] = want
+    for earmark in shelves.find_earmarks(edit tx, staff, new_titles.keys()) {
+      hold_ids[earmark.copy_id] = earmark.hold.id
     }
 
     asked.add_all(new_titles)
     for item in shelf.items {
-      // A local-only copy that's at this branch has it as its home.
-      is_wanted =
-        wants.get(item.title_id) is some(want) and (want.is_here or not item.is_local_only)
-      if item.status == :set_aside or is_wanted { pulls.push(item.copy_id) }
+      hold_id = hold_ids.get(item.copy_id)
+      if item.status == :set_aside or hold_id is not none { pulls[item.copy_id] = hold_id }
     }
 
     if pulls.size > page.limit or shelf.next is none { return pulls }
@@ -79,21 +80,14 @@ fn find_pulls(
   }
 }
 
-data FreeCopy is Row {
-  copy_id: Id<Copies>,
-  title_id: Id<Titles>,
-  is_local_only: Bool,
-  status: CopyStatus,
-}
+data FreeCopy is Row { copy_id: Id<Copies>, title_id: Id<Titles>, status: CopyStatus }
 
 // A branch's copies that are set aside for no hold, or are shelved while their title has a line.
-//
-// Here and below, `between` and the order keep Postgres on the index of lines. With `=`, if one
-// title has most of the holds, it may read all of those for each of the other titles.
+// `shelves.fronts_of_lines` says why this has `between`.
 fn free_copies(staff: Staff<Bearer>, branch_id: Id<Branches>) -> sql.Rows<FreeCopy> {
   holds = access.holds_for_staff(staff)
   """
-    select copy.id as copy_id, copy.title_id, copy.is_local_only, copy.status
+    select copy.id as copy_id, copy.title_id, copy.status
     from {access.copies_for_staff(staff)}
     where copy.branch_id = {branch_id} and (
       copy.status = 'set_aside' and (
@@ -104,40 +98,6 @@ fn free_copies(staff: Staff<Bearer>, branch_id: Id<Branches>) -> sql.Rows<FreeCo
         where hold.title_id between copy.title_id and copy.title_id and hold.status = 'waiting'
         order by hold.title_id, hold.id limit 1) is not null)
     """
-}
-
-// A title that an eligible hold is waiting for, and whether any such is picked up at this branch.
-data Want is Row { title_id: Id<Titles>, is_here: Bool }
-
-data EligibleHold is Row { id: Int, title_id: Id<Titles>, pickup_branch_id: Id<Branches> }
-
-// The test of a hold has to agree with `queue.earliest_eligible`, which decides at the check-in.
-fn find_wants(
-  edit tx: Tx,
-  staff: Staff<Bearer>,
-  branch_id: Id<Branches>,
-  title_ids: [Id<Titles>],
-) -> List<Want> {
-  (holds, cards) = (access.holds_for_staff(staff), access.cards_for_staff(staff))
-  eligible: sql.Rows<EligibleHold> = """
-    select hold.id, hold.title_id, hold.pickup_branch_id
-    from {holds} join {cards} on card.id = hold.card_id
-    where hold.status = 'waiting' and not hold.is_frozen and card.cap > 0 and card.cap > (
-      select count(*) from {holds} other
-      where other.card_id = hold.card_id and other.status in ('in_transit', 'ready'))
-    """
-  tx.all<Want>("""
-    select asked.title_id, (
-        select here.id from {eligible} here
-        where here.title_id between asked.title_id and asked.title_id
-          and here.id >= earliest.id and here.pickup_branch_id = {branch_id}
-        order by here.title_id, here.id limit 1) is not null as is_here
-    from unnest({title_ids}::bigint[]) asked (title_id)
-      cross join lateral (
-        select line.id from {eligible} line
-        where line.title_id between asked.title_id and asked.title_id
-        order by line.title_id, line.id limit 1) earliest
-    """)
 }
 
 // ## Demand

@@ -3,30 +3,71 @@ import server/scenarios { day, move_clock }
 import server/test_db
 import ./scene {
   central, emma, make_copy, make_patron, make_title, north, south, refusal, set_cap, with_library,
-  admin, with_upgraded_server,
+  admin, make_emmas, with_upgraded_server,
 }
 
 with scenarios
 
-test "a shelved copy is on its branch's pull list while a hold could have it" {
+test "a shelved copy is on its branch's pull list while it's earmarked" {
   with_library(dee => {
     make_copy("E1", emma, central)
     make_copy("L1", emma, central, is_local_only: true)
     make_copy("E2", emma, north)
-    expect dee.pull_list(central) == []
+    expect dee.all_pulls() == ""
 
     ann = make_patron("ann")
     hold = ann.place(emma, north)
-    expect dee.pull_list(central) == ["E1"] and dee.pull_list(north) == ["E2"]
+    expect dee.all_pulls() == "North: E2 for hold {hold}"
     ann.set_frozen(hold, true)
-    expect dee.pull_list(central) == []
+    expect dee.all_pulls() == ""
     ann.set_frozen(hold, false)
     set_cap(ann, 0)
-    expect dee.pull_list(central) == []
+    expect dee.all_pulls() == ""
     set_cap(ann, 2)
 
     expect dee.check_in("E2", north) == "set_aside at North for hold {hold}"
     expect dee.pull_list(central) == [] and dee.pull_list(north) == []
+  })
+}
+
+test "each hold lists one copy, and a local-only one if it can" {
+  with_library(dee => {
+    make_emmas(2)
+    make_copy("L3", emma, north, is_local_only: true)
+    ann = make_patron("ann")
+    hold = ann.place(emma, north)
+    for name in ["bob", "cy"] { _ = make_patron(name).place(emma, south) }
+    expect dee.all_pulls() == "Central: E1 for hold 2; North: E2 for hold 3, L3 for hold 1"
+    expect dee.client.get("/branches/{central}/pull-list").json_at("items")
+      == `[{"copy_id":1,"barcode":"E1","title_id":1,"title":"Emma","status":"shelved","hold_id":2}]`
+
+    ann.set_frozen(hold, true)
+    expect dee.all_pulls() == "Central: E1 for hold 2; North: E2 for hold 3"
+    expect dee.check_out("L3", north, make_patron("walk-in").id).body == `{}`
+  })
+}
+
+test "a hold earmarks a local-only copy from however far back in line" {
+  with_library(dee => {
+    make_emmas(1)
+    for barcode in ["L2", "L3"] { make_copy(barcode, emma, north, is_local_only: true) }
+    make_copy("L4", emma, central, is_local_only: true)
+    for at, pickup in [south, south, south, south, south, north, north, north, north, central] {
+      _ = make_patron("patron {at}", cap: if at == 5 { 0 } else { 1 }).place(emma, pickup)
+    }
+
+    expect dee.all_pulls()
+      == "Central: E1 for hold 1, L4 for hold 10; North: L2 for hold 7, L3 for hold 8"
+  })
+}
+
+test "a check-in gives a copy to the earliest hold, whatever it was earmarked for" {
+  with_library(dee => {
+    make_emmas(3)
+    _ = (make_patron("ann").place(emma, north), make_patron("bob").place(emma, central))
+    expect dee.all_pulls() == "Central: E1 for hold 2; North: E2 for hold 1"
+    expect dee.check_in("E1", central) == "send to North for hold 1"
+    expect dee.all_pulls() == "North: E2 for hold 2"
   })
 }
 
@@ -60,7 +101,9 @@ test "a pull list has each copy of a title once, in order, across pages" {
     hold = ann.place(emma, central)
     expect dee.check_in("E2", central) == "set_aside at Central for hold {hold}"
     expect ann.client.delete("/holds/{hold}").status() == 204
-    for title in [emma, dune] { _ = ann.place(title, central) }
+    for patron in [ann, make_patron("bo"), make_patron("cy")] {
+      for title in [emma, dune] { _ = patron.place(title, central) }
+    }
 
     var after = ""
     for at, barcode in barcodes {
@@ -78,10 +121,9 @@ test "a pull list has each copy of a title once, in order, across pages" {
 
 test "a pull list finds its copies among many that nobody can have" {
   with_library(dee => {
-    _ = make_patron("ann").place(emma, north)
-
     // The rest are local-only. These are on either side of where a read of the shelves ends.
     wanted: List<Int> = [1, 130, 131, 390, 391, 2500]
+    for id in wanted { _ = make_patron("patron {id}").place(emma, north) }
     with db.Pool = db.new_pool(), Db = test_db.of_scene() {
       _ = db.execute("""
         insert into copy (barcode, title_id, home_branch_id, is_local_only, status, branch_id)

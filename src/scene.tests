@@ -111,6 +111,11 @@ pub fn make_copy(barcode: Str, title_id: Int, home_branch_id: Int, is_local_only
   expect admin().post("/copies", body.finish()).status() == 201
 }
 
+// Shelves E1 at Central, E2 at North and so on.
+pub fn make_emmas(count: Int) {
+  for branch_id in 1..=count { make_copy("E{branch_id}", emma, branch_id) }
+}
+
 pub fn Person.try_check_in(self, barcode: Str, branch_id: Int) -> Reply {
   body = json.object().put("barcode", barcode).put("branch_id", branch_id)
   @client.post("/check-ins", body.finish())
@@ -138,8 +143,24 @@ fn barcodes(page: Reply) -> List<Text> {
   List.filled_by(page.int_at("items.size"), i => page.text_at("items.{i}.barcode"))
 }
 
+// A branch's pull list in words, as in "E1 for hold 2", or just "E1" if it shows no hold.
 pub fn Person.pull_list(self, branch_id: Int) -> List<Text> {
-  barcodes(@client.get("/branches/{branch_id}/pull-list"))
+  page = json.parse(@client.get("/branches/{branch_id}/pull-list").body)
+  page.at("items").items().map(row => {
+    barcode = row.at("barcode").text()
+    if row.at("hold_id").opt_int() is some(id) { "{barcode} for hold {id}" } else { "{barcode}" }
+  })
+}
+
+// Every pull list that isn't empty, as in "Central: E1 for hold 2; North: E2 for hold 1".
+pub fn Person.all_pulls(self) -> Text {
+  var lists = List<Text>()
+  for at, name in branch_names {
+    rows = @pull_list(at + 1)
+    if not rows.is_empty() { lists.push("{name}: {rows.join(", ")}") }
+  }
+
+  lists.join("; ")
 }
 
 pub fn Person.late_page(self, branch_id: Int, query: Str = "") -> Reply {

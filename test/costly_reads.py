@@ -72,13 +72,16 @@ def check_pages(kind, status="shelved", is_local_only=False, copies_per_title=1)
         sql(f"""
             with patrons as (
                 insert into account (name, role)
-                select 'patron', 'patron' from generate_series(1, {count // copies_per_title})
+                select 'patron', 'patron' from generate_series(1, {count})
                 returning id),
               cards as (insert into card (id, cap) select id, 1 from patrons returning id),
-              titles as (insert into title (name) select id from cards returning id, name),
+              titles as (
+                insert into title (name) select distinct id % {count // copies_per_title} from cards
+                returning id, name),
               holds as (
                 insert into hold (card_id, title_id, pickup_branch_id)
-                select name::bigint, id, {branch} from titles)
+                select cards.id, titles.id, {branch}
+                from cards join titles on name::bigint = cards.id % {count // copies_per_title})
             insert into copy (barcode, title_id, home_branch_id, is_local_only, status, branch_id)
               select gen_random_uuid(), id, {branch}, {is_local_only}, '{status}', {branch}
               from titles, generate_series(1, {copies_per_title});

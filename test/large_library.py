@@ -31,9 +31,10 @@ def timed(method, path, body=None):
 with servers(1):
     sql(SEED)
 
-    pulls = timed("GET", "/branches/1/pull-list")
-    assert pulls["items"][0]["barcode"] == "copy 0" and len(pulls["items"]) == 100
-    assert len(timed("GET", f"/branches/1/pull-list?after={pulls['next']}")["items"]) == 100
+    pulls = timed("GET", "/branches/2/pull-list")
+    assert pulls["items"][0]["barcode"] == "copy 1" and len(pulls["items"]) == 100
+    assert pulls["items"][0]["hold_id"] == 50000
+    assert len(timed("GET", f"/branches/2/pull-list?after={pulls['next']}")["items"]) == 100
     ratios = [row["holds_per_copy"] for row in timed("GET", "/branches/2/demand")["items"]]
     assert len(ratios) == 100 and ratios == sorted(ratios, reverse=True)
 

@@ -1,6 +1,7 @@
 #!/usr/bin/env python3
 """Reads a branch's whole pull list, among 500,000 copies and 200,000 waiting holds."""
 import time
+from collections import defaultdict, namedtuple
 
 from service import call, servers, sql
 
@@ -19,21 +20,28 @@ insert into hold (card_id, title_id, pickup_branch_id, is_frozen)
 analyze branch, title, copy, account, card, hold
 """
 
+Copy = namedtuple("Copy", "id branch is_local_only")
+
 
 def expected_pulls():
     """Branch 1's list, worked out from the numbers in the seed."""
-    pickups = {}
-    for n in range(200000):
-        if n % 13 != 0 and (n // 4 + 2) % 10 != 0:
-            pickups.setdefault(n % 61001 * 7919 % 100000 + 1, set()).add(n % 20 + 1)
+    shelves, pulls = defaultdict(list), []
     for n in range(500000):
-        title = n // 5 + 1
-        is_shelved_here, is_local_only = n % 1009 % 20 == 0 and n % 3 != 0, n % 11 == 0
-        if is_shelved_here and title in pickups and (1 in pickups[title] or not is_local_only):
-            yield {
-                "copy_id": n + 1, "barcode": f"copy {n}", "title_id": title,
-                "title": f"title {title}", "status": "shelved",
-            }
+        if n % 3 != 0:
+            shelves[n // 5 + 1].append(Copy(n + 1, n % 1009 % 20 + 1, n % 11 == 0))
+    for n in range(200000):
+        card, title, pickup = n // 4 + 2, n % 61001 * 7919 % 100000 + 1, n % 20 + 1
+        choices = [copy for copy in shelves[title] if copy.branch == pickup or not copy.is_local_only]
+        if n % 13 == 0 or card % 10 == 0 or not choices:
+            continue
+        best = min(choices, key=lambda copy: (copy.branch != pickup, not copy.is_local_only, copy.id))
+        shelves[title].remove(best)
+        if best.branch == 1:
+            pulls.append({
+                "copy_id": best.id, "barcode": f"copy {best.id - 1}", "title_id": title,
+                "title": f"title {title}", "status": "shelved", "hold_id": n + 1,
+            })
+    return sorted(pulls, key=lambda row: row["copy_id"])
 
 
 def timed(path):
@@ -54,5 +62,5 @@ with servers(1):
         plain_took += timed("/copies")[1]
 
     print(f"{len(pulls)} rows took {took:.2f} s, against {plain_took:.2f} s for a plain list")
-    assert len(pulls) > 9000 and pulls == list(expected_pulls())
+    assert len(pulls) > 5000 and pulls == expected_pulls()
     assert took < 15 * plain_took, f"it took {took / plain_took:.0f} times as long as a plain list"
