@@ -117,7 +117,10 @@ fn Model.pull_list(self, branch: Int) -> List<Text> {
   for number, book in @books {
     if book.at != branch { continue }
     if book.status == "set_aside" and @holder(number) is none { pulls.push("{number}") }
-    if marks.get(number) is some(at) { pulls.push("{number} for hold {at + 1}") }
+    at = marks.get(number) else continue
+    who = @requests[at].who
+    ahead = marks.values().count(other => other < at and @requests[other].who == who)
+    if ahead < @room(who) { pulls.push("{number} for hold {at + 1}") }
   }
 
   pulls

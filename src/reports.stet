@@ -8,7 +8,7 @@ import server/row_ids { Id }
 import server/verbs { Verbs }
 import ./access { Bearer, Branches, Copies, Titles }
 import ./catalog { CopyStatus }
-import ./shelves
+import ./shelves { Survey }
 
 pub fn add_routes(edit router: http.Router<Bearer>) {
   router.query("GET /branches/:id/pull-list", pull_list)
@@ -28,7 +28,7 @@ data Pull is Json, Row {
 }
 
 // The copies to fetch and check in: those set aside for a hold that has since ended, and those on
-// the open shelves that are earmarked.
+// the open shelves that are earmarked for a hold that its card has room for.
 fn pull_list(
   staff: Staff<Bearer>,
   edit tx: Tx,
@@ -46,9 +46,10 @@ fn pull_list(
   tx.page<Pull>(pulls, "copy_id", paging.page())
 }
 
-// Most pages need one read. A branch with little to pull takes longer strides.
+// A branch with little to pull takes longer strides.
 const copies_in_first_read = 130
 const max_copies_per_read = 1000
+const spare_pulls = 15
 
 // Goes along the shelves from where the page starts, until it has more copies than the page holds.
 // It reads a title's line once, however many copies that has. A single statement can be relied on
@@ -59,24 +60,25 @@ fn find_pulls(
   branch_id: Id<Branches>,
   page: PageRequest,
 ) -> Map<Id<Copies>, Int?> {
-  var pulls = Map<Id<Copies>, Int?>(), asked = Set<Id<Titles>>(), hold_ids = Map<Id<Copies>, Int>()
+  var pulls = Map<Id<Copies>, Int?>(), survey = Survey.new(), seen = 0
   var stretch = PageRequest { after: page.after, limit: copies_in_first_read }
   loop {
     shelf = tx.page<FreeCopy>(free_copies(staff, branch_id), "copy_id", stretch)
     shelved = shelf.items.filter(item => item.status == :shelved)
-    new_titles = Set.of(shelved.map(item => item.title_id)).difference(asked)
-    for earmark in shelves.find_earmarks(edit tx, staff, new_titles.keys()) {
-      hold_ids[earmark.copy_id] = earmark.hold.id
-    }
-
-    asked.add_all(new_titles)
+    survey.add_titles(edit tx, staff, shelved.map(item => item.title_id))
+    hold_ids = survey.listed(edit tx, staff, shelved.map(item => item.copy_id))
     for item in shelf.items {
       hold_id = hold_ids.get(item.copy_id)
       if item.status == :set_aside or hold_id is not none { pulls[item.copy_id] = hold_id }
     }
 
     if pulls.size > page.limit or shelf.next is none { return pulls }
-    stretch = PageRequest { after: shelf.next, limit: min(2 * stretch.limit, max_copies_per_read) }
+
+    // Each copy's earmark takes work, so read little more than should fill the page at this rate.
+    seen += shelf.items.size
+    enough = (page.limit + spare_pulls - pulls.size) * seen / (pulls.size + 1)
+    limit = min(enough, min(2 * stretch.limit, max_copies_per_read))
+    stretch = PageRequest { after: shelf.next, limit }
   }
 }
 

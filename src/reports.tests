@@ -71,6 +71,45 @@ test "a check-in gives a copy to the earliest hold, whatever it was earmarked fo
   })
 }
 
+test "an earmark that its card has no room for is kept, but isn't listed" {
+  with_library(dee => {
+    [a, b, c] = ["A", "B", "C"].map(name => {
+      title = make_title(name)
+      make_copy("{name}1", title, central)
+      title
+    }) else panic("there are three")
+
+    (ann, bob, cy) = (make_patron("ann", cap: 1), make_patron("bob"), make_patron("cy"))
+    _ = bob.place(a, central)
+    for title in [a, b, c] { _ = ann.place(title, central) }
+    _ = cy.place(c, central)
+    expect dee.all_pulls() == "Central: A1 for hold 1, B1 for hold 3"
+    walk_in = make_patron("walk-in")
+    expect refusal(dee.check_out("C1", central, walk_in.id)) == "409 held_for_another"
+
+    expect dee.check_in("B1", central) == "set_aside at Central for hold 3"
+    expect dee.all_pulls() == "Central: A1 for hold 1, C1 for hold 5"
+  })
+}
+
+test "a card's room goes to its earliest earmarks, at whichever branches" {
+  with_library(dee => {
+    // Most of Ann's holds have no copy, and the later ones have the lower copy ids.
+    ann = make_patron("ann", cap: 3)
+    titles = List.filled_by(20, _ => make_title("wanted"))
+    for title in titles { _ = ann.place(title, north) }
+    for (hold, branch) in [(20, central), (18, south), (17, north), (9, south), (2, north)] {
+      make_copy("C{hold}", titles[hold - 1], branch)
+    }
+
+    expect dee.all_pulls() == "North: C17 for hold 17, C2 for hold 2; South: C9 for hold 9"
+    expect dee.check_in("C18", south) == "send to North for hold 18"
+    expect dee.all_pulls() == "North: C2 for hold 2; South: C9 for hold 9"
+    for hold in [2, 9] { ann.set_frozen(hold, true) }
+    expect dee.all_pulls() == "Central: C20 for hold 20; North: C17 for hold 17"
+  })
+}
+
 test "a copy that's set aside for a hold that has ended is on the pull list until it's checked in" {
   with_library(dee => {
     make_copy("E1", emma, central)

@@ -8,6 +8,8 @@ import ./access { Bearer, Branches, Copies, Titles }
 import ./earmarks { ShelvedCopy }
 import ./queue { Candidate }
 
+// ## A title's earmarks
+
 pub data Earmark { copy_id: Id<Copies>, hold: Candidate }
 
 pub fn find_earmarks(edit tx: Tx, staff: Staff<Bearer>, title_ids: [Id<Titles>]) -> List<Earmark> {
@@ -94,4 +96,96 @@ fn fronts_of_lines(
           and line.pickup_branch_id = home.branch_id
         order by line.title_id, line.id limit home.copies) front
     """)
+}
+
+// ## The earmarks that are listed
+
+// The titles that have been read so far in one transaction, and all of their earmarks.
+pub type Survey { titles: Set<Id<Titles>>, holders: Map<Id<Copies>, Candidate>, hold_ids: Set<Int> }
+
+pub fn Survey.new() -> Survey { Survey { titles: Set(), holders: Map(), hold_ids: Set() } }
+
+pub fn Survey.add_titles(edit self, edit tx: Tx, staff: Staff<Bearer>, title_ids: [Id<Titles>]) {
+  new_titles = Set.of(title_ids).difference(@titles)
+  for earmark in find_earmarks(edit tx, staff, new_titles.keys()) {
+    @holders[earmark.copy_id] = earmark.hold
+    @hold_ids.add(earmark.hold.id)
+  }
+
+  @titles.add_all(new_titles)
+}
+
+// Of these copies, whose titles have been added, those that are earmarked for a hold that its card
+// has room for. Each comes with that hold's id.
+pub fn Survey.listed(
+  edit self,
+  edit tx: Tx,
+  staff: Staff<Bearer>,
+  copy_ids: [Id<Copies>],
+) -> Map<Id<Copies>, Int> {
+  found = copy_ids.filter_map(copy_id => Earmark { copy_id, hold: try @holders.get(copy_id) })
+  cards = earlier_holds(edit tx, staff, found.map(earmark => earmark.hold))
+
+  // A card's earlier holds are on other titles, and its first few usually settle the matter.
+  var stride = 1
+  loop {
+    var in_doubt = List<Id<Titles>>()
+    for _, card in cards { in_doubt.append(@titles_in_doubt(card, stride)) }
+    if in_doubt.is_empty() { break }
+    @add_titles(edit tx, staff, in_doubt)
+    stride *= 2
+  }
+
+  var last_with_room = Map<Int, Int>()
+  for card_id, card in cards {
+    if @contenders(card).get(card.room - 1) is some(hold) { last_with_room[card_id] = hold.id }
+  }
+
+  var listed = Map<Id<Copies>, Int>()
+  for Earmark { copy_id, hold } in found {
+    if last_with_room.get(hold.card_id) is some(last) and hold.id > last { continue }
+    listed[copy_id] = hold.id
+  }
+
+  listed
+}
+
+// The card's holds that have an earmark, or may turn out to.
+fn Survey.contenders(self, card: CardHolds) -> List<CardHold> {
+  card.holds.filter(hold => @hold_ids.has(hold.id) or not @titles.has(hold.title_id))
+}
+
+// The titles to read next to learn where the card's room runs out. There are none once that's
+// known, or if it can't run out.
+fn Survey.titles_in_doubt(self, card: CardHolds, stride: Int) -> List<Id<Titles>> {
+  titles = @contenders(card).map(hold => hold.title_id)
+  if titles.size < card.room or titles[..card.room].all(id => @titles.has(id)) { return [] }
+  copy titles.first_items(card.room * stride)
+}
+
+data CardHold is Row { id: Int, card_id: Int, title_id: Id<Titles> }
+data CardHolds { room: Int, holds: List<CardHold> = [] }
+
+// For each card that has any of these holds, its unfrozen waiting holds from before the latest of
+// them, earliest first.
+fn earlier_holds(edit tx: Tx, staff: Staff<Bearer>, holds: [Candidate]) -> Map<Int, CardHolds> {
+  var cards = Map<Int, CardHolds>(), latest = Map<Int, Int>()
+  if holds.is_empty() { return cards }
+  for hold in holds.sorted_by(hold => hold.id) {
+    cards[hold.card_id] = CardHolds { room: hold.cap - hold.assigned }
+    latest[hold.card_id] = hold.id
+  }
+
+  rows = tx.all<CardHold>("""
+    select earlier.*
+    from unnest({latest.keys()}::bigint[], {latest.values()}::bigint[]) latest (card_id, id)
+      cross join lateral (
+        select hold.id, hold.card_id, hold.title_id from {access.holds_for_staff(staff)}
+        where hold.card_id = latest.card_id and hold.id < latest.id
+          and hold.status = 'waiting' and not hold.is_frozen
+        offset 0) earlier
+    order by earlier.id
+    """)
+  for hold in rows { cards[hold.card_id].holds.push(hold) }
+  cards
 }

@@ -1,7 +1,7 @@
 #!/usr/bin/env python3
 """Reads a branch's whole pull list, among 500,000 copies and 200,000 waiting holds."""
 import time
-from collections import defaultdict, namedtuple
+from collections import Counter, defaultdict, namedtuple
 
 from service import call, servers, sql
 
@@ -25,7 +25,7 @@ Copy = namedtuple("Copy", "id branch is_local_only")
 
 def expected_pulls():
     """Branch 1's list, worked out from the numbers in the seed."""
-    shelves, pulls = defaultdict(list), []
+    shelves, earmarks, pulls = defaultdict(list), Counter(), []
     for n in range(500000):
         if n % 3 != 0:
             shelves[n // 5 + 1].append(Copy(n + 1, n % 1009 % 20 + 1, n % 11 == 0))
@@ -36,7 +36,8 @@ def expected_pulls():
             continue
         best = min(choices, key=lambda copy: (copy.branch != pickup, not copy.is_local_only, copy.id))
         shelves[title].remove(best)
-        if best.branch == 1:
+        earmarks[card] += 1
+        if best.branch == 1 and earmarks[card] <= card % 10:
             pulls.append({
                 "copy_id": best.id, "barcode": f"copy {best.id - 1}", "title_id": title,
                 "title": f"title {title}", "status": "shelved", "hold_id": n + 1,
