@@ -126,6 +126,7 @@ const writes: List<(Role, Text, Text, Text)> = [
   (:desk, "POST", "/check-ins", `{"barcode":"E1","branch_id":1}`),
   (:desk, "POST", "/check-outs", `{"barcode":"E1","branch_id":1,"card_id":3}`),
   (:desk, "POST", "/losses", `{"barcode":"E1"}`),
+  (:desk, "POST", "/skips", `{"barcode":"E1"}`),
   (:admin, "POST", "/branches", `{"name":"East"}`),
   (:admin, "POST", "/titles", `{"name":"Ulysses"}`),
   (:admin, "POST", "/copies", `{"barcode":"E2","title_id":1,"home_branch_id":1}`),

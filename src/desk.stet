@@ -17,6 +17,7 @@ pub fn add_routes(edit router: http.Router<Bearer>) {
   router.change("POST /check-ins", check_in)
   router.change("POST /check-outs", check_out)
   router.change("POST /losses", report_loss)
+  router.change("POST /skips", skip_copy)
 }
 
 // ## Checking in
@@ -74,7 +75,7 @@ fn check_in(desk: Desk, edit tx: Tx, scan: CheckIn) -> Slip {
   tx.must_change("""
     update {access.copies_for_staff(staff)}
     set status = {status_after(route.action)}, branch_id = {route.branch_id},
-      sent_at = now(), sent_from_branch_id = {scan.branch_id}
+      sent_at = now(), sent_from_branch_id = {scan.branch_id}, skipped_until = null
     where id = {item.id}
     """)
 
@@ -155,6 +156,26 @@ fn report_loss(desk: Desk, edit tx: Tx, loss: Loss) {
   if assigned_hold(edit tx, staff, item) is some(hold) {
     tx.save(access.holds_for_staff(staff), hold, hold.back_in_line())
   }
+}
+
+// ## Skipping a copy
+
+data Skip is Json { barcode: Barcode }
+
+const skip_time = 72h
+
+// Has holds earmark other copies while this one can't be found. A check-in ends the skip. So in
+// effect do a loan and a loss, since only a check-in shelves the copy again.
+fn skip_copy(desk: Desk, edit tx: Tx, skip: Skip) {
+  item = find_copy(edit tx, desk.staff, skip.barcode)
+  if item.status != :shelved {
+    fail error.conflict("Only a shelved copy can be skipped.", code: "not_shelved")
+  }
+
+  tx.must_change("""
+    update {access.copies_for_staff(desk.staff)} set skipped_until = now() + {skip_time}
+    where id = {item.id}
+    """)
 }
 
 // ## Finding a copy and its hold

@@ -1,8 +1,8 @@
 import tasks
-import server/scenarios
+import server/scenarios { move_clock }
 import ./scene {
   admin, central, emma, make_copy, make_patron, make_title, north, refusal, set_cap, south,
-  with_library,
+  make_emmas, with_library,
 }
 
 with scenarios
@@ -180,6 +180,63 @@ test "a hold whose copy is lost keeps its place, and a copy that turns up serves
     expect admin().get("/copies").text_at("items.0.status") == "lost"
     expect dee.check_in("E2", central) == "send to North for hold {first}"
     expect dee.check_in("E1", south) == "send to North for hold {second}"
+  })
+}
+
+// ## Skipping a copy
+
+test "a skipped copy isn't earmarked for 72 hours, but still fills a hold if it's checked in" {
+  with_library(dee => {
+    make_emmas(2)
+    (ann, walk_in) = (make_patron("ann"), make_patron("walk-in"))
+    _ = ann.place(emma, north)
+    expect dee.skip("E2").status() == 204
+    expect dee.all_pulls() == "Central: E1 for hold 1"
+    expect admin().get("/copies").text_at("items.1.status") == "shelved"
+    move_clock(71h)
+    expect dee.all_pulls() == "Central: E1 for hold 1"
+    move_clock(1h)
+    expect dee.all_pulls() == "North: E2 for hold 1"
+
+    for barcode in ["E1", "E2"] { expect dee.skip(barcode).status() == 204 }
+    expect dee.all_pulls() == ""
+    for here in [central, north] {
+      expect refusal(dee.check_out("E{here}", here, walk_in.id)) == "409 held_for_another"
+    }
+
+    expect dee.check_in("E2", north) == "set_aside at North for hold 1"
+    expect refusal(dee.skip("E2")) == "409 not_shelved"
+    expect refusal(dee.skip("X")) == "404 unknown_barcode"
+    expect ann.skip("E1").status() == 403
+  })
+}
+
+test "a second skip starts the 72 hours again" {
+  with_library(dee => {
+    make_emmas(1)
+    _ = make_patron("ann").place(emma, north)
+    for _ in 0..2 {
+      expect dee.skip("E1").status() == 204
+      move_clock(71h)
+      expect dee.all_pulls() == ""
+    }
+
+    move_clock(1h)
+    expect dee.all_pulls() == "Central: E1 for hold 1"
+  })
+}
+
+test "a skip doesn't outlast a check-in, a loan or a loss" {
+  event = each("check-in", "loan", "loss")
+  with_library(dee => {
+    make_emmas(1)
+    ann = make_patron("ann")
+    expect dee.skip("E1").status() == 204
+    if event == "loan" { expect dee.check_out("E1", central, ann.id).status() == 200 }
+    if event == "loss" { expect dee.report_loss("E1").status() == 204 }
+    expect dee.check_in("E1", central) == "reshelve at Central"
+    _ = ann.place(emma, north)
+    expect dee.all_pulls() == "Central: E1 for hold 1"
   })
 }
 

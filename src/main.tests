@@ -18,6 +18,7 @@ fn set_up_patron(name: Str) -> Customer {
   patron.set_frozen(line[1], true)
   expect clerk.try_check_in(barcode, branch).int_at("hold.id") == line[0]
   make_copy("spare {patron.id}", make_title("Dune"), branch)
+  expect clerk.skip("spare {patron.id}").status() == 204
   expect clerk.check_out("spare {patron.id}", branch, patron.id).status() == 200
   expect clerk.report_loss("spare {patron.id}").status() == 204
   _ = patron.client.get("/cards/{patron.id}")
@@ -28,7 +29,7 @@ fn set_up_patron(name: Str) -> Customer {
     staff: [admin(), clerk.client],
     staff_only: [
       "/accounts/*", "PUT /cards/:id", "POST /branches", "POST /titles", "/copies", "/check-ins",
-      "/check-outs", "/losses", "/branches/:id/*",
+      "/check-outs", "/losses", "/skips", "/branches/:id/*",
     ],
     never_changes: [
       ([patron.client], "select * from card"),

@@ -27,6 +27,7 @@ pub type Step =
   | check_in(WhichCopy, BranchId)
   | check_out(WhichCopy, BranchId, Who)
   | lose(WhichCopy)
+  | skip(WhichCopy)
   | pass_four_days
 
 // The answer to a step that isn't sent, such as canceling a hold that was never placed.
@@ -41,6 +42,7 @@ pub data Book {
   at: Int,
   status: Text = "shelved",
   days_since_scan: Int = 0,
+  is_skipped: Bool = false,
 }
 
 pub data Request {
@@ -100,7 +102,8 @@ fn Model.earmarks(self) -> Map<Int, Int> {
   for at, request in @requests {
     var choices = List<(Bool, Bool, Int)>()
     for number, book in @books {
-      if book.status == "shelved" and not marks.has(number) and @could_have(request, number) {
+      is_available = book.status == "shelved" and not book.is_skipped
+      if is_available and not marks.has(number) and @could_have(request, number) {
         choices.push((book.at != request.pickup, not book.is_local, number))
       }
     }
@@ -132,6 +135,7 @@ fn Model.check_in(edit self, book: Int, here: Int) -> Text {
   (name, is_here) = (branch_names[to - 1], to == here)
   @books[book].at = to
   @books[book].days_since_scan = 0
+  @books[book].is_skipped = false
   @books[book].status = "in_transit"
   at = found else {
     if is_here { @books[book].status = "shelved" }
@@ -161,6 +165,7 @@ fn Model.check_out(edit self, book: Int, here: Int, who: Int) -> Int {
 
   @books[book].status = "on_loan"
   @books[book].at = here
+  @books[book].is_skipped = false
   200
 }
 
@@ -198,11 +203,21 @@ pub fn Model.apply(edit self, step: Step) -> Text {
     :check_out(book, here, who) => return "{@check_out(book, here, who)}"
     :lose(book) => {
       @books[book].status = "lost"
+      @books[book].is_skipped = false
       if @holder(book) is some(at) { @requests[at].end("waiting") }
       return "204"
     }
+    :skip(book) => {
+      if @books[book].status != "shelved" { return "409" }
+      @books[book].is_skipped = true
+      return "204"
+    }
     :pass_four_days => {
-      for edit book in @books { book.days_since_scan += 4 }
+      for edit book in @books {
+        book.days_since_scan += 4
+        book.is_skipped = false
+      }
+
       for edit request in @requests {
         if request.status == "ready" { request.days_ready += 4 }
         if request.days_ready >= 7 { request.end("expired") }
@@ -251,6 +266,7 @@ pub fn Model.send(self, step: Step, people: People) -> Text {
     :check_in(book, here) => return dee.check_in("{book}", here)
     :check_out(book, here, who) => dee.check_out("{book}", here, patrons[who].id)
     :lose(book) => dee.report_loss("{book}")
+    :skip(book) => dee.skip("{book}")
     :pass_four_days => {
       move_clock(day * 4)
       wait(3s)

@@ -139,6 +139,10 @@ pub fn Person.report_loss(self, barcode: Str) -> Reply {
   @client.post("/losses", json.object().put("barcode", barcode).finish())
 }
 
+pub fn Person.skip(self, barcode: Str) -> Reply {
+  @client.post("/skips", json.object().put("barcode", barcode).finish())
+}
+
 fn barcodes(page: Reply) -> List<Text> {
   List.filled_by(page.int_at("items.size"), i => page.text_at("items.{i}.barcode"))
 }

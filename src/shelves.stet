@@ -41,6 +41,7 @@ fn available_copies(
     select copy.title_id, copy.id, copy.branch_id, copy.is_local_only
     from {access.copies_for_staff(staff)}
     where copy.title_id = any({title_ids}) and copy.status = 'shelved'
+      and (copy.skipped_until is null or copy.skipped_until <= now())
     """)
 }
 
