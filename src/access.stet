@@ -123,7 +123,7 @@ pub fn accounts_for_staff(staff: Staff<Bearer>) -> sql.Rows<Accounts> {
 // ## The catalog
 
 pub type Branches {}
-pub data Branch is Json, Row { id: Id<Branches>, name: Text }
+pub data Branch is Json, Row { id: Id<Branches>, name: Text, is_pulling: Bool }
 
 Branches is tables.Unowned {
   name = "branch"

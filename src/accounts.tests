@@ -128,6 +128,7 @@ const writes: List<(Role, Text, Text, Text)> = [
   (:desk, "POST", "/losses", `{"barcode":"E1"}`),
   (:desk, "POST", "/skips", `{"barcode":"E1"}`),
   (:admin, "POST", "/branches", `{"name":"East"}`),
+  (:admin, "PATCH", "/branches/1", `{"is_pulling":false}`),
   (:admin, "POST", "/titles", `{"name":"Ulysses"}`),
   (:admin, "POST", "/copies", `{"barcode":"E2","title_id":1,"home_branch_id":1}`),
   (:admin, "POST", "/accounts", `{"name":"mal","role":"admin"}`),

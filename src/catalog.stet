@@ -13,6 +13,7 @@ import ./access { Admin, Bearer, Branch, Branches, Copies, Title, Titles }
 pub fn add_routes(edit router: http.Router<Bearer>) {
   router.read("GET /branches", list_branches)
   router.change("POST /branches", add_branch)
+  router.change("PATCH /branches/:id", change_branch)
   router.read("GET /titles", list_titles)
   router.change("POST /titles", add_title)
   router.read("GET /copies", list_copies)
@@ -36,11 +37,22 @@ fn add_branch(admin: Admin, edit tx: Tx, new: NewBranch) -> Created<Branch> {
   Created(added else fail error.conflict("Another branch has that name.", code: "name_taken"))
 }
 
-pub fn check_branch_exists(edit tx: Tx, id: Id<Branches>) {
-  if tx.find<Branch>(access.branches(), id) is none {
-    fail error.new(404, "There's no such branch.", code: "unknown_branch")
-  }
+data BranchChanges is Json { is_pulling: Bool }
+
+// No hold earmarks a copy at a branch that isn't pulling.
+fn change_branch(admin: Admin, edit tx: Tx, id: Id<Branches>, changes: BranchChanges) -> Branch {
+  branch = find_branch(edit tx, id)
+  changed = Branch { ..branch, is_pulling: changes.is_pulling }
+  tx.save(access.branches_for_admin(admin), branch, changed)
+  changed
 }
+
+fn find_branch(edit tx: Tx, id: Id<Branches>) -> Branch {
+  tx.find<Branch>(access.branches(), id)
+    else fail error.new(404, "There's no such branch.", code: "unknown_branch")
+}
+
+pub fn check_branch_exists(edit tx: Tx, id: Id<Branches>) { _ = find_branch(edit tx, id) }
 
 // ## Titles
 

@@ -1,6 +1,6 @@
 import json
 import server/scenarios { anonymous }
-import ./scene { make_branch, add_person, make_title, admin, refusal, with_server }
+import ./scene { make_branch, add_person, make_title, admin, refusal, set_pulling, with_server }
 
 with scenarios
 
@@ -17,7 +17,7 @@ test "anyone who is signed in reads the branches and searches the titles" {
     ann = add_person("ann", :patron).client
     _ = make_branch("Central")
     for name in ["Emma", "Dune Messiah", "100% Wolf"] { _ = make_title(name) }
-    expect ann.get("/branches").json_at("items") == `[{"id":1,"name":"Central"}]`
+    expect ann.get("/branches").json_at("items") == `[{"id":1,"name":"Central","is_pulling":true}]`
     expect ann.get("/titles").int_at("items.size") == 3
     expect ann.get("/titles?search=dune").json_at("items") == `[{"id":2,"name":"Dune Messiah"}]`
     expect ann.get("/titles?search=%25").json_at("items") == `[{"id":3,"name":"100% Wolf"}]`
@@ -44,6 +44,28 @@ test "only administrators add to the catalog" {
       expect person.client.post("/titles", `{"name":"Dune"}`).status() == 403
       expect person.client.post("/copies", new_copy("E1", emma, central)).status() == 403
     }
+  })
+}
+
+test "only an administrator says whether a branch is pulling, and can change nothing else" {
+  with_server(() => {
+    central = make_branch("Central")
+    closed = `{"id":1,"name":"Central","is_pulling":false}`
+    for _ in 0..2 { expect set_pulling(central, false).body == closed }
+
+    dee = add_person("dee", :desk)
+    expect dee.client.patch("/branches/1", `{"is_pulling":true}`).status() == 403
+    for body in [
+      `{}`,
+      `{"is_pulling":null}`,
+      `{"is_pulling":1}`,
+      `{"is_pulling":true,"name":"X"}`,
+    ] {
+      expect admin().patch("/branches/1", body).status() == 400
+    }
+
+    expect refusal(set_pulling(9, true)) == "404 unknown_branch"
+    expect dee.client.get("/branches").json_at("items.0") == closed
   })
 }
 

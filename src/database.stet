@@ -215,6 +215,10 @@ pub Migrations is db.Schema {
     db.step("drop_demand_index", "drop index concurrently if exists waiting_at_branch"),
     // This only matters while the copy is shelved.
     db.step("add_skips", "alter table copy add column skipped_until timestamptz"),
+    db.step(
+      "add_is_pulling",
+      "alter table branch add column is_pulling boolean not null default true",
+    ),
   ]
 }
 

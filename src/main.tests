@@ -3,13 +3,16 @@ import server/request_search
 import server/scenarios { anonymous }
 import server/test_db
 import server/two_worlds
-import ./scene { add_person, admin, make_branch, make_copy, make_patron, make_title, with_server }
+import ./scene {
+  add_person, admin, make_branch, make_copy, make_patron, make_title, set_pulling, with_server,
+}
 
 with scenarios
 
 fn set_up_patron(name: Str) -> Customer {
   (patron, clerk) = (make_patron(name), add_person("desk", :desk))
   branch = make_branch("branch {patron.id}")
+  expect set_pulling(branch, true).status() == 200
   titles = List.filled_by(3, _ => make_title("Emma"))
   barcode = "copy {patron.id}"
   make_copy(barcode, titles[0], branch)
@@ -28,12 +31,22 @@ fn set_up_patron(name: Str) -> Customer {
     people: [patron.client],
     staff: [admin(), clerk.client],
     staff_only: [
-      "/accounts/*", "PUT /cards/:id", "POST /branches", "POST /titles", "/copies", "/check-ins",
-      "/check-outs", "/losses", "/skips", "/branches/:id/*",
+      "/accounts/*",
+      "PUT /cards/:id",
+      "POST /branches",
+      "POST /titles",
+      "/copies",
+      "/check-ins",
+      "/check-outs",
+      "/losses",
+      "/skips",
+      "PATCH /branches/:id",
+      "/branches/:id/*",
     ],
     never_changes: [
       ([patron.client], "select * from card"),
       ([patron.client], "select * from copy"),
+      ([patron.client, clerk.client], "select * from branch"),
       ([patron.client, clerk.client], "select id, name, role, token_hash::text from account"),
     ],
   }

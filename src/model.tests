@@ -3,8 +3,8 @@ import json
 import server/scenarios { day, move_clock, wait }
 import server/test_db
 import ./scene {
-  Person, branch_names, make_copy, make_patron, make_title, refusal, set_cap, set_terms,
-  with_library,
+  Person, branch_names, make_copy, make_patron, make_title, refusal, set_cap, set_pulling,
+  set_terms, with_library,
 }
 
 with scenarios
@@ -28,6 +28,7 @@ pub type Step =
   | check_out(WhichCopy, BranchId, Who)
   | lose(WhichCopy)
   | skip(WhichCopy)
+  | change_pulling(BranchId, Bool)
   | pass_four_days
 
 // The answer to a step that isn't sent, such as canceling a hold that was never placed.
@@ -60,6 +61,7 @@ pub data Model {
   books: List<Book>,
   caps: List<Int>,
   hold_limits: Map<Int, Int> = Map(),
+  is_pulling: List<Bool> = [true, true, true],
   requests: List<Request> = [],
 }
 
@@ -102,7 +104,7 @@ fn Model.earmarks(self) -> Map<Int, Int> {
   for at, request in @requests {
     var choices = List<(Bool, Bool, Int)>()
     for number, book in @books {
-      is_available = book.status == "shelved" and not book.is_skipped
+      is_available = book.status == "shelved" and not book.is_skipped and @is_pulling[book.at - 1]
       if is_available and not marks.has(number) and @could_have(request, number) {
         choices.push((book.at != request.pickup, not book.is_local, number))
       }
@@ -199,6 +201,7 @@ pub fn Model.apply(edit self, step: Step) -> Text {
     }
     :change_cap(who, cap) => @caps[who] = cap
     :change_hold_limit(who, limit) => @hold_limits[who] = limit
+    :change_pulling(branch, is_pulling) => @is_pulling[branch - 1] = is_pulling
     :check_in(book, here) => return @check_in(book, here)
     :check_out(book, here, who) => return "{@check_out(book, here, who)}"
     :lose(book) => {
@@ -267,6 +270,7 @@ pub fn Model.send(self, step: Step, people: People) -> Text {
     :check_out(book, here, who) => dee.check_out("{book}", here, patrons[who].id)
     :lose(book) => dee.report_loss("{book}")
     :skip(book) => dee.skip("{book}")
+    :change_pulling(branch, is_pulling) => set_pulling(branch, is_pulling)
     :pass_four_days => {
       move_clock(day * 4)
       wait(3s)

@@ -84,8 +84,8 @@ fn find_pulls(
 
 data FreeCopy is Row { copy_id: Id<Copies>, title_id: Id<Titles>, status: CopyStatus }
 
-// A branch's copies that are set aside for no hold, or are shelved while their title has a line.
-// `shelves.fronts_of_lines` says why this has `between`.
+// A branch's copies that are set aside for no hold, or are shelved while it's pulling and their
+// title has a line. `shelves.fronts_of_lines` says why this has `between`.
 fn free_copies(staff: Staff<Bearer>, branch_id: Id<Branches>) -> sql.Rows<FreeCopy> {
   holds = access.holds_for_staff(staff)
   """
@@ -96,6 +96,7 @@ fn free_copies(staff: Staff<Bearer>, branch_id: Id<Branches>) -> sql.Rows<FreeCo
         select hold.id from {holds}
         where hold.copy_id = copy.id and hold.status in ('in_transit', 'ready')) is null
       or copy.status = 'shelved' and (
+        select branch.is_pulling from {access.branches()} where branch.id = {branch_id}) and (
         select hold.id from {holds}
         where hold.title_id between copy.title_id and copy.title_id and hold.status = 'waiting'
         order by hold.title_id, hold.id limit 1) is not null)

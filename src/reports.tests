@@ -3,7 +3,7 @@ import server/scenarios { day, move_clock }
 import server/test_db
 import ./scene {
   central, emma, make_copy, make_patron, make_title, north, south, refusal, set_cap, with_library,
-  admin, make_emmas, with_upgraded_server,
+  admin, make_emmas, set_pulling, with_upgraded_server,
 }
 
 with scenarios
@@ -121,6 +121,20 @@ test "a copy that's set aside for a hold that has ended is on the pull list unti
       == `[{"copy_id":1,"barcode":"E1","title_id":1,"title":"Emma","status":"set_aside"}]`
     expect dee.check_in("E1", north) == "send to Central"
     expect dee.pull_list(north) == [] and dee.pull_list(central) == []
+  })
+}
+
+test "a branch that isn't pulling has no earmarks, but still lists what's left set aside" {
+  with_library(dee => {
+    make_emmas(3)
+    ann = make_patron("ann")
+    hold = ann.place(emma, north)
+    expect set_pulling(north, false).status() == 200
+    expect dee.all_pulls() == "Central: E1 for hold {hold}"
+    expect dee.client.get("/branches/{north}/demand").int_at("items.0.copies") == 3
+    expect dee.check_in("E2", north) == "set_aside at North for hold {hold}"
+    expect ann.client.delete("/holds/{hold}").status() == 204
+    expect dee.all_pulls() == "North: E2"
   })
 }
 

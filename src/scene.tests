@@ -48,6 +48,10 @@ pub fn make_branch(name: Str) -> Int {
   admin().post("/branches", json.object().put("name", name).finish()).int_at("id")
 }
 
+pub fn set_pulling(branch_id: Int, is_pulling: Bool) -> Reply {
+  admin().patch("/branches/{branch_id}", json.object().put("is_pulling", is_pulling).finish())
+}
+
 pub fn make_title(name: Str) -> Int {
   admin().post("/titles", json.object().put("name", name).finish()).int_at("id")
 }

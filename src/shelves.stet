@@ -42,6 +42,7 @@ fn available_copies(
     from {access.copies_for_staff(staff)}
     where copy.title_id = any({title_ids}) and copy.status = 'shelved'
       and (copy.skipped_until is null or copy.skipped_until <= now())
+      and copy.branch_id not in (select branch.id from {access.branches()} where not branch.is_pulling)
     """)
 }
 
