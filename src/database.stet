@@ -219,6 +219,7 @@ pub Migrations is db.Schema {
       "add_is_pulling",
       "alter table branch add column is_pulling boolean not null default true",
     ),
+    db.step("lend_spare_copies", lend_spare_copies),
   ]
 }
 
@@ -328,4 +329,100 @@ const record_sendings: Sql = """
     when (new.status = 'in_transit' or new.sent_at is not null) execute function time_transit();
 
   update copy set sent_at = now() where status = 'in_transit'
+  """
+
+// The one exception to `keep_the_line`: a loan from the shelf may pass eligible holds, if each has
+// earmarked another copy. This is a second opinion on earmarks.stet and shelves.stet, so it shares
+// nothing with them.
+const lend_spare_copies: Sql = """
+  create function verify_shelf_loan() returns trigger language plpgsql as $$
+  declare
+    collected_id bigint := (
+      select id from hold where copy_id = new.id and status = 'collected' and xmin = new.xmin);
+    passed_holds cursor for
+      select pickup_branch_id from hold
+      where title_id between old.title_id and old.title_id and status = 'waiting'
+        and (collected_id is null or id < collected_id) and not is_frozen and is_eligible(hold, old)
+      order by title_id, id;
+
+    -- The copies that aren't earmarked yet, and their branches. Local-only ones come last, and have
+    -- their branch negated. So a hold that finds none at its own branch can have the first.
+    copy_ids bigint[];
+    places bigint[];
+    best integer;
+  begin
+    for passed in passed_holds loop
+      -- A loan that passes nobody reads no other copy, so it can't conflict with their loans.
+      if copy_ids is null then
+        select array_agg(id order by is_local_only, id),
+          array_agg(case when is_local_only then -branch_id else branch_id end
+            order by is_local_only, id)
+        into copy_ids, places
+        from (
+          select id, branch_id, is_local_only from copy
+          where title_id = old.title_id and id <> old.id and status = 'shelved'
+            and (skipped_until > now()) is not true
+            and (select is_pulling from branch where branch.id = copy.branch_id)
+          union all select old.id, old.branch_id, old.is_local_only) available;
+      end if;
+
+      best := coalesce(
+        array_position(places, -passed.pickup_branch_id),
+        array_position(places, passed.pickup_branch_id),
+        1);
+      if copy_ids[best] = old.id then
+        raise sqlstate '23R01' using constraint =
+          case when collected_id is null then 'free_copy_is_unwanted' else 'filled_hold_was_first' end;
+      end if;
+      copy_ids := copy_ids[:best - 1] || copy_ids[best + 1:];
+      places := places[:best - 1] || places[best + 1:];
+    end loop;
+    return null;
+  end $$;
+
+  create constraint trigger verify_shelf_loan after update of status on copy initially deferred
+    for each row when (old.status = 'shelved' and new.status = 'on_loan')
+    execute function verify_shelf_loan();
+
+  -- The two older checks leave just those loans to that one.
+  drop trigger verify_free_copy on copy;
+  create constraint trigger verify_free_copy after update of status, branch_id on copy
+    initially deferred for each row
+    when (new.status <> 'lost' and not (old.status = 'shelved' and new.status = 'on_loan'))
+    execute function verify_free_copy();
+
+  -- A hold's trigger can't see the copy's old row. So a copy on loan says whether it was shelved
+  -- just before it was last written.
+  alter table copy add column was_shelved boolean not null default false;
+
+  create function note_shelf_loan() returns trigger language plpgsql as $$
+  begin
+    new.was_shelved := old.status = 'shelved';
+    return new;
+  end $$;
+
+  create trigger note_shelf_loan before update on copy for each row
+    when (new.status = 'on_loan') execute function note_shelf_loan();
+
+  create or replace function verify_filled_hold() returns trigger language plpgsql as $$
+  declare
+    item copy := (select copy from copy where id = new.copy_id);
+  begin
+    if old.is_frozen or not is_eligible(new, item) then
+      raise sqlstate '23R01' using constraint = 'filled_hold_was_eligible';
+    end if;
+    if new.status = 'collected' and item.status = 'on_loan' and item.was_shelved then
+      if (select xmin from copy where id = item.id) = new.xmin then
+        return null;
+      end if;
+    end if;
+    if exists (
+      select 1 from hold
+      where title_id = new.title_id and status = 'waiting' and id < new.id
+        and not is_frozen and is_eligible(hold, item))
+    then
+      raise sqlstate '23R01' using constraint = 'filled_hold_was_first';
+    end if;
+    return null;
+  end $$
   """

@@ -1,9 +1,12 @@
 // No route should send these statements, so the tests send them directly.
 import sql
 import server/db { Db }
-import server/scenarios
+import server/scenarios { move_clock }
 import server/test_db
-import ./scene { central, emma, make_copy, make_patron, make_title, north, set_terms, with_library }
+import ./scene {
+  central, emma, make_copy, make_emmas, make_patron, make_title, north, set_pulling, set_terms,
+  south, with_library,
+}
 
 with scenarios
 
@@ -172,6 +175,64 @@ test "a hold is passed over only if it must wait, and then it can't be filled" {
 
     expect lend(copy_id: 1, hold_id: 1) == "filled_hold_was_eligible"
     expect pass_over(how) == "saved"
+  })
+}
+
+test "only a loan from the shelf can pass a hold that has earmarked another copy" {
+  (how, is_shelved) = (each(Passing.all), each(true, false))
+  with_library(dee => {
+    make_emmas(2)
+    if not is_shelved { expect dee.check_in("E1", north) == "send to Central" }
+    _ = make_patron("ann").place(emma, north)
+    has_later_hold = how is :send_to_later_hold | :lend_to_later_hold
+    if has_later_hold { _ = make_patron("bo").place(emma, central) }
+    rule = if has_later_hold { "filled_hold_was_first" } else { "free_copy_is_unwanted" }
+    is_loan = how is :lend_to_walk_in | :lend_to_later_hold
+    expect pass_over(how) == if is_shelved and is_loan { "saved" } else { rule }
+  })
+}
+
+// Why hold 1 earmarks copy 1, though there's a copy 2.
+type Flaw = skipped | not_pulling | lost | local_only_elsewhere | no_nearer
+
+test "a loan from the shelf can't pass a hold that has earmarked that copy, or would if it could" {
+  (flaw, is_skipped) = (each(Flaw.all), each(true, false))
+  with_library(dee => {
+    make_emmas(1)
+    home = if flaw is :local_only_elsewhere | :no_nearer { south } else { north }
+    make_copy("E2", emma, home, is_local_only: flaw == :local_only_elsewhere)
+    for name in ["ann", "bo"] { _ = make_patron(name).place(emma, north) }
+    if is_skipped { expect dee.skip("E1").status() == 204 }
+    match flaw {
+      :skipped => expect dee.skip("E2").status() == 204
+      :not_pulling => expect set_pulling(north, false).status() == 200
+      :lost => expect dee.report_loss("E2").status() == 204
+      :local_only_elsewhere | :no_nearer => {}
+    }
+
+    expect pass_over(:lend_to_walk_in) == "free_copy_is_unwanted"
+    expect pass_over(:lend_to_later_hold) == "filled_hold_was_first"
+    move_clock(72h)
+    expect (pass_over(:lend_to_later_hold) == "saved") == (flaw == :skipped)
+  })
+}
+
+test "a loan from the shelf has to leave a copy for every hold that it passes" {
+  with_library(_ => {
+    make_emmas(3)
+    make_copy("L4", emma, north, is_local_only: true)
+    for name in ["ann", "bo", "cy"] { _ = make_patron(name).place(emma, north) }
+    for copy_id in [1, 2, 4] {
+      expect lend(copy_id, hold_id: none) == "free_copy_is_unwanted"
+    }
+
+    expect lend(copy_id: 2, hold_id: 3) == "filled_hold_was_first"
+    expect lend(copy_id: 3, hold_id: none) == "saved"
+
+    // That loan doesn't excuse a hold that's collected afterward.
+    expect outcome(["update hold set status = 'collected', copy_id = 3 where id = 3"])
+      == "filled_hold_was_first"
+    expect lend(copy_id: 3, hold_id: 3) == "filled_hold_was_first"
   })
 }
 
