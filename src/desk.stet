@@ -3,6 +3,7 @@
 // the copy before its hold, so that two of them can't deadlock.
 import error
 import json { Json }
+import sql
 import server/db { Tx }
 import server/http { Staff }
 import server/row
@@ -12,6 +13,7 @@ import ./access { Bearer, Branches, Desk }
 import ./catalog { Barcode, CopyStatus, Item }
 import ./holds { Hold, HoldStatus }
 import ./queue { Action, Candidate }
+import ./shelves
 
 pub fn add_routes(edit router: http.Router<Bearer>) {
   router.change("POST /check-ins", check_in)
@@ -98,16 +100,15 @@ data CheckOut is Json { barcode: Barcode, branch_id: Id<Branches>, card_id: Int 
 // The hold that the loan fulfilled, if any.
 data Loan is Json { hold: Hold? }
 
-// This asks whose the copy is just as a check-in does, so nobody gets ahead of the line by taking a
-// copy from a shelf.
 fn check_out(desk: Desk, edit tx: Tx, scan: CheckOut) -> Loan {
-  claim before hold_for(_, _, item) {
-    any find_copy(_, _, barcode) returned found { barcode == scan.barcode and found == item }
+  claim before hold_for_loan(_, _, item, card_id) {
+    card_id == scan.card_id
+      and any find_copy(_, _, barcode) returned found { barcode == scan.barcode and found == item }
   }
 
   // The borrower takes nobody else's copy, and their own hold is collected if it was due this one.
   claim if succeeds {
-    any hold_for(_, _, item) returned found {
+    any hold_for_loan(_, _, item, _) returned found {
       item.status != :on_loan
         and (not item.is_local_only or scan.branch_id == item.home_branch_id)
         and match found {
@@ -129,7 +130,7 @@ fn check_out(desk: Desk, edit tx: Tx, scan: CheckOut) -> Loan {
     fail error.new(404, "There's no such card.", code: "unknown_card")
   }
 
-  found = hold_for(edit tx, staff, item)
+  found = hold_for_loan(edit tx, staff, item, scan.card_id)
   if queue.refusal_to_lend(item, scan.branch_id, scan.card_id, found?.card_id) is some(refusal) {
     fail error.conflict(refusal.message, code: "{refusal}")
   }
@@ -141,6 +142,33 @@ fn check_out(desk: Desk, edit tx: Tx, scan: CheckOut) -> Loan {
   collected = Hold { ..hold.ended(:collected), copy_id: item.id }
   tx.save(access.holds_for_staff(staff), hold, collected)
   Loan { hold: collected }
+}
+
+// The hold that a loan to this card would collect, or another card's that stands in its way. It's
+// the one that a check-in would find, unless that's another card's and the copy is shelved.
+fn hold_for_loan(edit tx: Tx, staff: Staff<Bearer>, item: Item, card_id: Int) -> Hold? {
+  claim if succeeds {
+    any hold_for(_, _, asked) returned first {
+      asked == item
+        and (result == first
+          or (item.status == :shelved and first is some(hold) and hold.card_id != card_id))
+    }
+  }
+
+  first = try hold_for(edit tx, staff, item)
+  if first.card_id == card_id or item.status != :shelved { return first }
+
+  earmarks = shelves.find_earmarks(edit tx, staff, [item.title_id], scanned: item.id)
+  hold_id = earmarks.first_where(earmark => earmark.copy_id == item.id)?.hold.id
+    else try own_eligible_hold(edit tx, staff, item, card_id)
+  row.required(tx.find<Hold>(access.holds_for_staff(staff), hold_id))
+}
+
+fn own_eligible_hold(edit tx: Tx, staff: Staff<Bearer>, item: Item, card_id: Int) -> Int? {
+  own = tx.all<Candidate>(
+    "select * from {waiting_holds(staff, item)} line where line.card_id = {card_id}"
+  )
+  queue.earliest_eligible(item, own)?.id
 }
 
 // ## Losing a copy
@@ -201,22 +229,28 @@ fn assigned_hold(edit tx: Tx, staff: Staff<Bearer>, item: Item) -> Hold? {
 const holds_per_read = 100
 
 fn next_in_line(edit tx: Tx, staff: Staff<Bearer>, item: Item) -> Hold? {
-  (all_holds, cards) = (access.holds_for_staff(staff), access.cards_for_staff(staff))
   var after = 0
   loop {
     line = tx.all<Candidate>("""
-      select hold.id, hold.card_id, hold.pickup_branch_id, hold.is_frozen, card.cap,
-        (select count(*) from {all_holds} other
-          where other.card_id = hold.card_id and other.status in ('in_transit', 'ready')) as assigned
-      from {all_holds} join {cards} on card.id = hold.card_id
-      where hold.title_id = {item.title_id} and hold.status = 'waiting' and hold.id > {after}
-      order by hold.id limit {holds_per_read}
+      select * from {waiting_holds(staff, item)} line
+      where line.id > {after} order by line.id limit {holds_per_read}
       """)
     if queue.earliest_eligible(item, line) is some(chosen) {
-      return row.required(tx.find<Hold>(all_holds, chosen.id))
+      return row.required(tx.find<Hold>(access.holds_for_staff(staff), chosen.id))
     }
 
     if line.size < holds_per_read { return none }
     after = line[line.size - 1].id
   }
+}
+
+fn waiting_holds(staff: Staff<Bearer>, item: Item) -> sql.Rows<Candidate> {
+  (all_holds, cards) = (access.holds_for_staff(staff), access.cards_for_staff(staff))
+  """
+    select hold.id, hold.card_id, hold.pickup_branch_id, hold.is_frozen, card.cap,
+      (select count(*) from {all_holds} other
+        where other.card_id = hold.card_id and other.status in ('in_transit', 'ready')) as assigned
+    from {all_holds} join {cards} on card.id = hold.card_id
+    where hold.title_id = {item.title_id} and hold.status = 'waiting'
+    """
 }

@@ -2,7 +2,7 @@ import tasks
 import server/scenarios { move_clock }
 import ./scene {
   admin, central, emma, make_copy, make_patron, make_title, north, refusal, set_cap, south,
-  make_emmas, with_library,
+  make_emmas, set_pulling, add_person, with_upgraded_server, with_library,
 }
 
 with scenarios
@@ -138,7 +138,7 @@ test "only its patron collects a copy, which makes room on their card" {
   })
 }
 
-test "a copy from the shelf is lent only if no eligible hold comes first" {
+test "a copy from the shelf isn't lent while another's hold has earmarked it" {
   with_library(dee => {
     for barcode in ["E1", "E2"] { make_copy(barcode, emma, central) }
     (ann, bo) = (make_patron("ann"), make_patron("bo"))
@@ -149,6 +149,79 @@ test "a copy from the shelf is lent only if no eligible hold comes first" {
     ann.set_frozen(first, false)
     expect dee.check_out("E2", central, ann.id).int_at("hold.id") == first
     expect ann.status_of(first) == "collected"
+  })
+}
+
+test "a walk-in borrows a spare copy, and the hold gets the one at its own branch" {
+  with_library(dee => {
+    make_emmas(3)
+    (ann, walk_in) = (make_patron("ann"), make_patron("walk-in"))
+    hold = ann.place(emma, north)
+    expect dee.all_pulls() == "North: E2 for hold {hold}"
+    expect refusal(dee.check_out("E2", north, walk_in.id)) == "409 held_for_another"
+    expect dee.check_out("E1", central, walk_in.id).body == `{}`
+    expect ann.status_of(hold) == "waiting" and not ann.client.get("/holds").contains("copy_id")
+    expect dee.check_in("E2", north) == "set_aside at North for hold {hold}"
+    expect dee.all_pulls() == ""
+  })
+}
+
+test "a loan from the shelf collects the borrower's hold, whichever copy that earmarked" {
+  (hold, here, left) = each((2, central, 1), (2, south, 1), (1, central, 2))
+  with_library(dee => {
+    make_emmas(3)
+    (ann, bob) = (make_patron("ann"), make_patron("bob"))
+    _ = (ann.place(emma, north), bob.place(emma, central))
+    expect refusal(dee.check_out("E2", north, bob.id)) == "409 held_for_another"
+    loan = dee.check_out("E{here}", here, if hold == 1 { ann.id } else { bob.id })
+    expect loan.int_at("hold.id") == hold and dee.status_of(hold) == "collected"
+    expect dee.all_pulls() == "North: E2 for hold {left}"
+  })
+}
+
+test "a spare copy doesn't collect a hold that isn't eligible for it" {
+  reason = each("frozen", "at its cap", "local-only")
+  with_library(dee => {
+    for barcode in ["L1", "L2"] { make_copy(barcode, emma, central, is_local_only: true) }
+    _ = make_patron("ann").place(emma, central)
+    bob = make_patron("bob", cap: if reason == "at its cap" { 0 } else { 1 })
+    hold = bob.place(emma, if reason == "local-only" { north } else { central })
+    bob.set_frozen(hold, reason == "frozen")
+    expect refusal(dee.check_out("L2", north, bob.id)) == "409 local_only"
+    expect dee.check_out("L2", central, bob.id).body == `{}`
+    expect bob.status_of(hold) == "waiting"
+  })
+}
+
+test "a copy that isn't shelved is never spare" {
+  status = each("in_transit", "set_aside", "lost")
+  with_library(dee => {
+    make_emmas(2)
+    bob = make_patron("bob")
+    hold = bob.place(emma, if status == "set_aside" { central } else { south })
+    _ = dee.check_in("E1", central)
+    expect bob.client.delete("/holds/{hold}").status() == 204
+    if status == "lost" { expect dee.report_loss("E1").status() == 204 }
+    expect admin().get("/copies").text_at("items.0.status") == status
+
+    _ = make_patron("ann").place(emma, north)
+    expect refusal(dee.check_out("E1", central, bob.id)) == "409 held_for_another"
+  })
+}
+
+test "a branch that isn't pulling doesn't lend a copy that a hold would prefer" {
+  with_library(dee => {
+    make_emmas(3)
+    (hold, walk_in) = (make_patron("ann").place(emma, north), make_patron("walk-in"))
+    expect set_pulling(north, false).status() == 200
+    expect dee.all_pulls() == "Central: E1 for hold {hold}"
+    for here in [central, north] {
+      expect refusal(dee.check_out("E{here}", here, walk_in.id)) == "409 held_for_another"
+    }
+
+    expect dee.check_out("E3", south, walk_in.id).body == `{}`
+    expect set_pulling(north, true).status() == 200
+    expect dee.all_pulls() == "North: E2 for hold {hold}"
   })
 }
 
@@ -291,6 +364,35 @@ test "a freeze and a check-in at once come one after the other" {
     )
     expect (freeze == 200 and slip == "send to North for hold {second}")
       or (freeze == 409 and slip == "send to North for hold {first}")
+  })
+}
+
+const five_copies_and_two_holds: Sql = """
+  insert into branch (name) values ('Central'), ('North'), ('South');
+  insert into title (name) values ('Dune');
+  insert into copy (barcode, title_id, home_branch_id, is_local_only, status, branch_id)
+  select 'D' || n, 1, 1, false, 'shelved', 1 from generate_series(1, 5) n;
+  insert into account (name, role) values ('Ann', 'patron'), ('Bob', 'patron');
+  insert into card (id, cap) values (2, 3), (3, 3);
+  insert into hold (card_id, title_id, pickup_branch_id) values (2, 1, 2), (3, 1, 2)
+  """
+
+test "after the upgrade, simultaneous walk-ins get just the spare copies" {
+  with_upgraded_server(28, five_copies_and_two_holds, () => {
+    dee = add_person("dee", :desk)
+    for at in 0..3 {
+      expect admin().get("/branches").json_at("items.{at}.is_pulling") == "true"
+    }
+
+    listed = "Central: D1 for hold 1, D2 for hold 2"
+    expect dee.all_pulls() == listed
+
+    cards = List.filled_by(5, i => make_patron("walk-in {i}").id)
+    statuses = simulate(
+      only: [],
+      () => tasks.map_index(5, i => dee.check_out("D{i + 1}", central, cards[i]).status()),
+    )
+    expect statuses == [409, 409, 200, 200, 200] and dee.all_pulls() == listed
   })
 }
 

@@ -99,13 +99,15 @@ fn Model.entitled(self, book: Int) -> Int? {
 }
 
 // The request that each earmarked book is for.
-fn Model.earmarks(self) -> Map<Int, Int> {
+fn Model.earmarks(self, scanned: Int? = none) -> Map<Int, Int> {
   var marks = Map<Int, Int>()
   for at, request in @requests {
     var choices = List<(Bool, Bool, Int)>()
     for number, book in @books {
       is_available = book.status == "shelved" and not book.is_skipped and @is_pulling[book.at - 1]
-      if is_available and not marks.has(number) and @could_have(request, number) {
+      if (is_available or scanned == number)
+          and not marks.has(number)
+          and @could_have(request, number) {
         choices.push((book.at != request.pickup, not book.is_local, number))
       }
     }
@@ -160,7 +162,13 @@ fn Model.check_in(edit self, book: Int, here: Int) -> Text {
 fn Model.check_out(edit self, book: Int, here: Int, who: Int) -> Int {
   if @books[book].status == "on_loan" { return 409 }
   if @books[book].is_local and here != @books[book].home { return 409 }
-  if @entitled(book) is some(at) {
+  var due = @entitled(book)
+  if due is some(first) and @requests[first].who != who and @books[book].status == "shelved" {
+    if @earmarks(scanned: book).get(book) is some(at) and @requests[at].who != who { return 409 }
+    due = @requests.find_where(request => request.who == who and @could_have(request, book))
+  }
+
+  if due is some(at) {
     if @requests[at].who != who { return 409 }
     @requests[at].end("collected")
   }
@@ -385,5 +393,42 @@ test "the server agrees with a plain model of the library" (rounds: Rounds) {
     }
 
     for branch in 1..=3 { model.compare_lists(dee, branch) }
+  })
+}
+
+// Takes a loan, and looks for the harm that it mustn't do, whatever the rule for lending says.
+fn Model.take_loan(edit self, book: WhichCopy, who: Who, people: People) {
+  before = copy self
+  @take_step(:check_out(book, @books[book].at, who), people)
+  if @books[book].status == before.books[book].status or before.holder(book) is not none { return }
+  for at, request in before.requests {
+    if not before.could_have(request, book) { continue }
+    if request.who == who { break }
+    expect before.books[book].status == "shelved" and @earmarks().values().has(at)
+  }
+}
+
+data Visit { who: Who, title: TitleId, pickup: BranchId, step: Step, loan: (WhichCopy, Who)? }
+type Visits = List<Visit> where it.size <= 12
+
+// The rounds above check copies in, which soon leaves none on the shelves to earmark.
+test "the server agrees with the model while copies are on the shelves" (visits: Visits) {
+  set_time_limit(5m)
+  with_library(dee => {
+    var model = Model {
+      caps: [1, 1, 2, 2],
+      books: [(1, 1, false), (1, 2, false), (1, 2, true), (1, 3, false), (2, 3, false)].map(
+        ((title, home, is_local)) => Book { title, home, is_local, at: home }
+      ),
+    }
+
+    people = model.set_up(dee)
+    for visit in visits {
+      model.take_step(:place(visit.who, visit.title, visit.pickup), people)
+      model.take_step(visit.step, people)
+      if visit.loan is some((book, who)) { model.take_loan(book, who, people) }
+      expect saved_rows() == model.rows()
+      for branch in 1..=3 { expect dee.pull_list(branch) == model.pull_list(branch) }
+    }
   })
 }

@@ -12,8 +12,17 @@ import ./queue { Candidate }
 
 pub data Earmark { copy_id: Id<Copies>, hold: Candidate }
 
-pub fn find_earmarks(edit tx: Tx, staff: Staff<Bearer>, title_ids: [Id<Titles>]) -> List<Earmark> {
-  available = available_copies(edit tx, staff, title_ids)
+// A shelved copy that's being `scanned` counts as available.
+pub fn find_earmarks(
+  edit tx: Tx,
+  staff: Staff<Bearer>,
+  title_ids: [Id<Titles>],
+  scanned: Id<Copies>? = none,
+) -> List<Earmark> {
+  if title_ids.is_empty() { return [] }
+  available = tx.all<AvailableCopy>(
+    "select * from {available_copies(staff, scanned)} item where item.title_id = any({title_ids})"
+  )
   by_title = available.group_by(row => row.title_id)
   var found = List<Earmark>()
   for title_id, rows in fronts_of_lines(edit tx, staff, available).group_by(row => row.title_id) {
@@ -31,19 +40,15 @@ pub fn find_earmarks(edit tx: Tx, staff: Staff<Bearer>, title_ids: [Id<Titles>])
 
 data AvailableCopy is Row { title_id: Id<Titles>, item: ShelvedCopy }
 
-fn available_copies(
-  edit tx: Tx,
-  staff: Staff<Bearer>,
-  title_ids: [Id<Titles>],
-) -> List<AvailableCopy> {
-  if title_ids.is_empty() { return [] }
-  tx.all<AvailableCopy>("""
+fn available_copies(staff: Staff<Bearer>, scanned: Id<Copies>?) -> sql.Rows<AvailableCopy> {
+  """
     select copy.title_id, copy.id, copy.branch_id, copy.is_local_only
     from {access.copies_for_staff(staff)}
-    where copy.title_id = any({title_ids}) and copy.status = 'shelved'
-      and (copy.skipped_until is null or copy.skipped_until <= now())
-      and copy.branch_id not in (select branch.id from {access.branches()} where not branch.is_pulling)
-    """)
+    where copy.status = 'shelved' and (
+      copy.id = {scanned}
+      or (copy.skipped_until is null or copy.skipped_until <= now()) and copy.branch_id not in (
+        select branch.id from {access.branches()} where not branch.is_pulling))
+    """
 }
 
 data HoldInLine is Row { title_id: Id<Titles>, hold: Candidate }
