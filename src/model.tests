@@ -305,13 +305,14 @@ pub fn Model.set_up(self, dee: Person) -> People {
   }
 }
 
-// A line for each hold and each copy, as `saved_rows` should find them.
+// A line for each hold, copy and branch, as `saved_rows` should find them.
 pub fn Model.rows(self) -> List<Text> {
   holds = @requests.map(request => {
     "{request.status} at {request.pickup}, frozen {request.is_frozen}, copy {request.book else -1}"
   })
 
-  holds + @books.map(book => "{book.status} at {book.at}")
+  books = @books.map(book => "{book.status} at {book.at}, skipped {book.is_skipped}")
+  holds + books + @is_pulling.map(is_pulling => "pulling {is_pulling}")
 }
 
 pub fn saved_rows() -> List<Text> {
@@ -320,8 +321,13 @@ pub fn saved_rows() -> List<Text> {
       case when status in ('in_transit', 'ready') then copy_id - 1 else -1 end)
     from hold order by id
     """)
-  copies = test_db.rows("select format('%s at %s', status, branch_id) from copy order by id")
-  (holds + copies).map(row => row[0] else panic("format never gives a null"))
+  copies = test_db.rows("""
+    select format('%s at %s, skipped %s', status, branch_id,
+      ((status = 'shelved' and skipped_until > now()) is true)::text)
+    from copy order by id
+    """)
+  branches = test_db.rows("select format('pulling %s', is_pulling::text) from branch order by id")
+  (holds + copies + branches).map(row => row[0] else panic("format never gives a null"))
 }
 
 fn Model.compare_lists(self, dee: Person, branch: Int) {

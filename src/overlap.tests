@@ -26,6 +26,8 @@ const add_gates: Sql = """
     create trigger gate_after after update on card execute function gate();
     create trigger gate_before before update on account execute function gate();
     create trigger gate_after after update on account execute function gate();
+    create trigger gate_before before update on branch execute function gate();
+    create trigger gate_after after update on branch execute function gate();
   end $do$
   """
 

@@ -119,6 +119,20 @@ test "any two steps on a ready hold act as if they took turns" {
   race(:ready_for_four_days, :before_its_first_write, each(rivals), each(rivals))
 }
 
+// Bo may borrow the spare copy only while Ann's hold earmarks the other.
+const shelf_steps: List<Step> = [
+  :check_out(spare, central, bo),
+  :skip(wanted),
+  :change_pulling(central, false),
+]
+
+test "a step that moves or relies on an earmark, and any other, act as if they took turns" {
+  set_time_limit(5m)
+  (step, rival) = (each(shelf_steps), each(rivals + shelf_steps))
+  (first, second) = each((step, rival), (rival, step))
+  race(:waiting, :before_its_first_write, first, second)
+}
+
 // Here the first has locked a row, so the second may have to wait for it.
 test "a check-in and any other step act as if they took turns, if one is half saved" {
   set_time_limit(5m)

@@ -1,5 +1,5 @@
 #!/usr/bin/env python3
-"""Sixteen desks on two real servers check in copies of a few titles that everyone wants."""
+"""Sixteen desks on two real servers check in and lend copies of a few titles that everyone wants."""
 import random
 import time
 from collections import Counter
@@ -51,6 +51,39 @@ def race_to_hold_limit(limit, tries):
     assert len(call("GET", f"/holds?card_id={card}")["items"]) == limit
 
 
+def race_for_spare_copies(copies, holds):
+    """A walk-in asks for each shelved copy at once, on both servers."""
+    branch = call("POST", "/branches", {"name": f"{copies} copies"})["id"]
+    title = call("POST", "/titles", {"name": "Dune"})["id"]
+    barcodes = [f"{title}-{n}" for n in range(copies)]
+    cards = [call("POST", "/accounts", {"name": "walk-in", "role": "patron"})["id"] for _ in barcodes]
+    for barcode, card in zip(barcodes, cards):
+        call("POST", "/copies", {"barcode": barcode, "title_id": title, "home_branch_id": branch})
+        call("PUT", f"/cards/{card}", {"cap": CAP})
+    line = [
+        call("POST", "/holds", {"title_id": title, "pickup_branch_id": 1}, add_patron(n))["id"]
+        for n in range(holds)
+    ]
+
+    def listed():
+        rows = call("GET", f"/branches/{branch}/pull-list")["items"]
+        return [(row["barcode"], row["hold_id"]) for row in rows]
+
+    def is_lent(n):
+        try:
+            scan = {"barcode": barcodes[n], "branch_id": branch, "card_id": cards[n]}
+            call("POST", "/check-outs", scan, server=n % 2)
+        except AssertionError as refusal:
+            assert ": 409 " in str(refusal) and "held_for_another" in str(refusal), refusal
+            return False
+        return True
+
+    assert listed() == list(zip(barcodes, line))
+    with ThreadPoolExecutor(16) as pool:
+        assert list(pool.map(is_lent, range(copies))) == [n >= holds for n in range(copies)]
+    assert listed() == list(zip(barcodes, line))
+
+
 with servers(2):
     branches = [call("POST", "/branches", {"name": f"branch {n}"})["id"] for n in range(BRANCHES)]
     titles = [call("POST", "/titles", {"name": f"title {n}"})["id"] for n in range(TITLES)]
@@ -90,3 +123,5 @@ with servers(2):
 
     race_to_hold_limit(3, tries=8)
     race_to_hold_limit(50, tries=80)
+    race_for_spare_copies(5, holds=2)
+    race_for_spare_copies(80, holds=20)
