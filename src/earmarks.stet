@@ -56,7 +56,26 @@ pub fn choose(line: [Candidate], copies: [ShelvedCopy]) -> List<Size?> {
   }
 
   var chosen = List<Size?>(), shelf = Shelf.new(copies)
-  for hold in line { chosen.push(shelf.take_best(hold)) }
+  for next, hold in line {
+    invariant chosen.size == next and shelf.copies == copies
+    invariant every at in 0..copies.size { shelf.is_taken[at] == not is_free(chosen, next, at) }
+    invariant every place in 0..next {
+      if chosen[place] is some(at) {
+        at < copies.size and is_eligible(line[place], copies[at]) and is_free(chosen, place, at)
+      }
+    }
+
+    invariant every place in 0..next {
+      every other in 0..copies.size {
+        if is_eligible(line[place], copies[other]) and is_free(chosen, place, other) {
+          chosen[place] is some(at) and is_as_good(line[place], copies, at, other)
+        }
+      }
+    }
+
+    chosen.push(shelf.take_best(hold))
+  }
+
   chosen
 }
 
@@ -73,12 +92,32 @@ fn ShelvedCopy.meets(self, wish: Wish) -> Bool {
 // `searched` is how far each wish has been looked for, so that a title's cost doesn't multiply its
 // copies by its holds.
 type Shelf { copies: [ShelvedCopy], is_taken: List<Bool>, searched: Map<Wish, Size> }
+  claim @is_taken.size == @copies.size
+
+  // A search that goes on from there misses no copy.
+  claim every wish, end in @searched {
+    every at in 0..@copies.size {
+      if at < end and @copies[at].meets(wish) { @is_taken[at] }
+    }
+  }
 
 fn Shelf.new(copies: [ShelvedCopy]) -> Shelf {
   Shelf { copies, is_taken: List.filled(copies.size, false), searched: Map() }
 }
 
 fn Shelf.take_best(edit self, hold: Candidate) -> Size? {
+  claim @copies == old @copies
+  claim every at in 0..@copies.size { @is_taken[at] == ((old @is_taken)[at] or result == some(at)) }
+  claim if result is some(at) {
+    at < @copies.size and is_eligible(hold, @copies[at]) and not (old @is_taken)[at]
+  }
+
+  claim every other in 0..@copies.size {
+    if is_eligible(hold, @copies[other]) and not (old @is_taken)[other] {
+      result is some(at) and is_as_good(hold, @copies, at, other)
+    }
+  }
+
   if hold.is_frozen or hold.assigned >= hold.cap { return none }
   @take_first(:local_only_at(hold.pickup_branch_id))
     else @take_first(:any_at(hold.pickup_branch_id))
@@ -86,6 +125,18 @@ fn Shelf.take_best(edit self, hold: Candidate) -> Size? {
 }
 
 fn Shelf.take_first(edit self, wish: Wish) -> Size? {
+  claim @copies == old @copies
+  claim every at in 0..@copies.size { @is_taken[at] == ((old @is_taken)[at] or result == some(at)) }
+  claim if result is some(at) {
+    at < @copies.size and @copies[at].meets(wish) and not (old @is_taken)[at]
+  }
+
+  claim every other in 0..@copies.size {
+    if @copies[other].meets(wish) and not (old @is_taken)[other] {
+      result is some(at) and at <= other
+    }
+  }
+
   start = @searched.get(wish) else 0
   for at in start..@copies.size {
     if not @is_taken[at] and @copies[at].meets(wish) {
