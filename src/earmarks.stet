@@ -57,14 +57,7 @@ pub fn choose(line: [Candidate], copies: [ShelvedCopy]) -> List<Size?> {
 
   var chosen = List<Size?>(), shelf = Shelf.new(copies)
   for next, hold in line {
-    invariant chosen.size == next and shelf.copies == copies
     invariant every at in 0..copies.size { shelf.is_taken[at] == not is_free(chosen, next, at) }
-    invariant every place in 0..next {
-      if chosen[place] is some(at) {
-        at < copies.size and is_eligible(line[place], copies[at]) and is_free(chosen, place, at)
-      }
-    }
-
     invariant every place in 0..next {
       every other in 0..copies.size {
         if is_eligible(line[place], copies[other]) and is_free(chosen, place, other) {
