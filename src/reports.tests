@@ -110,6 +110,32 @@ test "a card's room goes to its earliest earmarks, at whichever branches" {
   })
 }
 
+// Central has no Emma, so its list learns of these earmarks by counting, where that's enough.
+test "an earlier hold uses up its card's room only if a copy is left for it" {
+  (ahead, last_copy) = (each(0, 2, 51), each("spare", "local-only", "skipped", "not pulling"))
+  with_library(dee => {
+    for number in 0..ahead {
+      make_copy("E{number}", emma, north)
+      _ = make_patron("patron {number}").place(emma, north)
+    }
+
+    make_copy("last", emma, south, is_local_only: last_copy == "local-only")
+    if last_copy == "skipped" { expect dee.skip("last").status() == 204 }
+    expect set_pulling(south, last_copy != "not pulling").status() == 200
+    (dune, ann) = (make_title("Dune"), make_patron("ann", cap: 1))
+    make_copy("D1", dune, central)
+    (_, on_dune) = (ann.place(emma, north), ann.place(dune, north))
+    anns_rows: List<Text> = if last_copy == "spare" { [] } else { ["D1 for hold {on_dune}"] }
+    expect dee.pull_list(central) == anns_rows
+
+    // Bob is behind her, so he has no Emma either way.
+    bob = make_patron("bob", cap: 1)
+    make_copy("D2", dune, central)
+    (_, bobs) = (bob.place(emma, north), bob.place(dune, north))
+    expect dee.pull_list(central) == anns_rows + ["D2 for hold {bobs}"]
+  })
+}
+
 test "a copy that's set aside for a hold that has ended is on the pull list until it's checked in" {
   with_library(dee => {
     make_copy("E1", emma, central)

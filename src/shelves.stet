@@ -107,7 +107,8 @@ fn fronts_of_lines(
 
 // ## The earmarks that are listed
 
-// The titles that have been read so far in one transaction, and all of their earmarks.
+// The titles that have been read so far in one transaction, and all of their earmarks. `hold_ids`
+// also has other titles' holds that are known to have one.
 pub type Survey { titles: Set<Id<Titles>>, holders: Map<Id<Copies>, Candidate>, hold_ids: Set<Int> }
 
 pub fn Survey.new() -> Survey { Survey { titles: Set(), holders: Map(), hold_ids: Set() } }
@@ -136,10 +137,16 @@ pub fn Survey.listed(
   // A card's earlier holds are on other titles, and its first few usually settle the matter.
   var stride = 1
   loop {
-    var in_doubt = List<Id<Titles>>()
-    for _, card in cards { in_doubt.append(@titles_in_doubt(card, stride)) }
+    var in_doubt = List<CardHold>()
+    for _, card in cards { in_doubt.append(@holds_in_doubt(card, stride)) }
     if in_doubt.is_empty() { break }
-    @add_titles(edit tx, staff, in_doubt)
+    plentiful = titles_with_enough_copies(edit tx, staff, in_doubt)
+    var scarce = List<Id<Titles>>()
+    for hold in in_doubt {
+      if plentiful.has(hold.title_id) { @hold_ids.add(hold.id) } else { scarce.push(hold.title_id) }
+    }
+
+    @add_titles(edit tx, staff, scarce)
     stride *= 2
   }
 
@@ -162,12 +169,44 @@ fn Survey.contenders(self, card: CardHolds) -> List<CardHold> {
   card.holds.filter(hold => @hold_ids.has(hold.id) or not @titles.has(hold.title_id))
 }
 
-// The titles to read next to learn where the card's room runs out. There are none once that's
+fn Survey.is_settled(self, hold: CardHold) -> Bool {
+  @hold_ids.has(hold.id) or @titles.has(hold.title_id)
+}
+
+// The holds to look into next to learn where the card's room runs out. There are none once that's
 // known, or if it can't run out.
-fn Survey.titles_in_doubt(self, card: CardHolds, stride: Int) -> List<Id<Titles>> {
-  titles = @contenders(card).map(hold => hold.title_id)
-  if titles.size < card.room or titles[..card.room].all(id => @titles.has(id)) { return [] }
-  copy titles.first_items(card.room * stride)
+fn Survey.holds_in_doubt(self, card: CardHolds, stride: Int) -> List<CardHold> {
+  holds = @contenders(card)
+  if holds.size < card.room or holds[..card.room].all(hold => @is_settled(hold)) { return [] }
+  holds.first_items(card.room * stride).filter(hold => not @is_settled(hold))
+}
+
+// Counting further back in a line saves little over working out its earmarks.
+const max_holds_counted = 50
+
+// Titles on which each of these active holds must have an earmark, since more available copies can
+// travel than there are holds ahead of it. That takes no look at anyone's card, or at most copies.
+fn titles_with_enough_copies(
+  edit tx: Tx,
+  staff: Staff<Bearer>,
+  holds: [CardHold],
+) -> Set<Id<Titles>> {
+  latest = Map.of(holds.sorted_by(hold => hold.id), hold => (hold.title_id, hold.id))
+  Set.of(tx.all<Id<Titles>>("""
+    select latest.title_id
+    from unnest({latest.keys()}::bigint[], {latest.values()}::bigint[]) latest (title_id, id)
+      cross join lateral (
+        select count(*) as holds from (
+          select 1 from {access.holds_for_staff(staff)}
+          where hold.title_id >= latest.title_id and hold.status = 'waiting'
+            and (hold.title_id, hold.id) < (latest.title_id, latest.id)
+          order by hold.title_id, hold.id limit {max_holds_counted}) front) ahead
+      cross join lateral (
+        select 1 from {available_copies(staff, none)} item
+        where item.title_id between latest.title_id and latest.title_id and not item.is_local_only
+          and ahead.holds < {max_holds_counted}
+        order by item.title_id, item.id offset ahead.holds limit 1) spare
+    """))
 }
 
 data CardHold is Row { id: Int, card_id: Int, title_id: Id<Titles> }
