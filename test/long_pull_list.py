@@ -1,7 +1,8 @@
 #!/usr/bin/env python3
-"""Reads a branch's whole pull list, among 500,000 copies and 200,000 waiting holds."""
+"""Reads a branch's whole pull list and lends from its shelves, among 500,000 copies and 200,000 holds."""
 import time
 from collections import Counter, defaultdict, namedtuple
+from statistics import median
 
 from service import call, servers, sql
 
@@ -23,9 +24,9 @@ analyze branch, title, copy, account, card, hold
 Copy = namedtuple("Copy", "id branch is_local_only")
 
 
-def expected_pulls():
-    """Branch 1's list, worked out from the numbers in the seed."""
-    shelves, earmarks, pulls = defaultdict(list), Counter(), []
+def expected_shelves():
+    """Branch 1's list, and its spare copies of titles that have earmarks, from the seed's numbers."""
+    shelves, earmarks, pulls, wanted = defaultdict(list), Counter(), [], set()
     for n in range(500000):
         if n % 3 != 0:
             shelves[n // 5 + 1].append(Copy(n + 1, n % 1009 % 20 + 1, n % 11 == 0))
@@ -37,12 +38,14 @@ def expected_pulls():
         best = min(choices, key=lambda copy: (copy.branch != pickup, not copy.is_local_only, copy.id))
         shelves[title].remove(best)
         earmarks[card] += 1
+        wanted.add(title)
         if best.branch == 1 and earmarks[card] <= card % 10:
             pulls.append({
                 "copy_id": best.id, "barcode": f"copy {best.id - 1}", "title_id": title,
                 "title": f"title {title}", "status": "shelved", "hold_id": n + 1,
             })
-    return sorted(pulls, key=lambda row: row["copy_id"])
+    spares = [f"copy {copy.id - 1}" for title in wanted for copy in shelves[title] if copy.branch == 1]
+    return sorted(pulls, key=lambda row: row["copy_id"]), spares
 
 
 def timed(path):
@@ -50,8 +53,26 @@ def timed(path):
     return call("GET", path), time.monotonic() - started
 
 
+def check_loans(barcodes, is_spare):
+    """A walk-in asks for each copy. This goes by the median, since other tests share the machine."""
+    times = []
+    for barcode in barcodes:
+        started = time.monotonic()
+        try:
+            loan = call("POST", "/check-outs", {"barcode": barcode, "branch_id": 1, "card_id": 1})
+        except AssertionError as refusal:
+            assert not is_spare and "held_for_another" in str(refusal), refusal
+        else:
+            assert is_spare and loan == {}, f"{barcode} was lent: {loan}"
+        times.append(time.monotonic() - started)
+
+    print(f"{'lending' if is_spare else 'refusing'} a copy took {median(times) * 1000:.0f} ms")
+    assert median(times) < 0.1
+
+
 with servers(1):
     sql(SEED)
+    expected_pulls, spares = expected_shelves()
 
     # Each page is followed by one of a plain list, so that a busy machine slows both alike.
     pulls, after, took, plain_took = [], "", 0, 0
@@ -63,5 +84,9 @@ with servers(1):
         plain_took += timed("/copies")[1]
 
     print(f"{len(pulls)} rows took {took:.2f} s, against {plain_took:.2f} s for a plain list")
-    assert len(pulls) > 5000 and pulls == expected_pulls()
+    assert len(pulls) > 5000 and pulls == expected_pulls
     assert took < 15 * plain_took, f"it took {took / plain_took:.0f} times as long as a plain list"
+
+    call("PUT", "/cards/1", {"cap": 3})
+    check_loans(spares[:100], is_spare=True)
+    check_loans([row["barcode"] for row in pulls[:100]], is_spare=False)
