@@ -1,7 +1,7 @@
 # Notes
 
 ## Open questions about the spec
-None.
+- Does the pull list's limit of three seconds have to hold however the 500,000 copies and 200,000 holds are spread? It does with about five copies a title and a few holds a card. It doesn't with 20 or more copies a title, or with every card at 50 holds and a high cap (README.md has the times). Storing earmarks could meet it, but check-ins would have to keep them up, and those mustn't get slower. So they aren't stored.
 
 ## Rules that must always hold
 1. Nobody gets a copy ahead of me if I asked first and could have had it, unless it was lent from the shelf and another is earmarked for me. That holds however many desks lend at once.

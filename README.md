@@ -2,7 +2,9 @@
 
 An HTTP service on Postgres that gives each returned library copy to the earliest eligible hold, across several branches. Patrons place holds and choose where to pick up. Staff check a copy in, and are told to set it aside, send it to another branch or reshelve it.
 
-A hold is passed over, and keeps its place, while it's frozen, while its card is at its cap on assigned copies, or if the copy is local-only and the pickup is at another branch. A copy stays set aside for 7 days. Then its hold expires, and the copy goes on the branch's pull list, to be checked in for the next in line. NOTES.md has the smaller rules and the open questions.
+A hold is passed over, and keeps its place, while it's frozen, while its card is at its cap on assigned copies, or if the copy is local-only and the pickup is at another branch. A copy stays set aside for 7 days. Then its hold expires, and the copy goes on the branch's pull list, to be checked in for the next in line.
+
+Each waiting hold earmarks one shelved copy, from its pickup branch if it can. Staff fetch only those, and the spare copies can be lent to anyone. Earmarks aren't stored, but worked out whenever they're needed. NOTES.md has the smaller rules and the open questions.
 
 ## Running it
 
@@ -36,20 +38,22 @@ The roles are `patron`, `desk` and `admin`, and each may do all that the one bef
 
 | Route | Role | What it does |
 |-|-|-|
-| `GET /branches`, `GET /titles?search=` | patron | Lists them |
+| `GET /branches`, `GET /titles?search=` | patron | Lists them. A branch shows `is_pulling` |
 | `GET /cards/:id` | patron | Shows a card's `cap` and `hold_limit`. Staff see anyone's |
 | `POST /holds` | patron | Places a hold, from `title_id` and `pickup_branch_id`. Gets 409 `too_many_holds` if the card already has `hold_limit` holds that are waiting, frozen, in transit or ready |
 | `GET /holds?card_id=&title_id=&status=`, `GET /holds/:id` | patron | Shows your holds, earliest first. Staff see everyone's |
 | `PATCH /holds/:id` | patron | Sets `is_frozen` or `pickup_branch_id` on your waiting hold |
 | `DELETE /holds/:id` | patron | Cancels your hold |
 | `POST /check-ins` | desk | Takes `barcode` and `branch_id`. Answers with an `action` (`set_aside`, `send` or `reshelve`), the `branch_id` where the copy ends up, and its `hold` if it has one |
-| `POST /check-outs` | desk | Lends a copy, from `barcode`, `branch_id` and `card_id`, unless it's due to someone else. Answers with the `hold` that was collected, if any |
+| `POST /check-outs` | desk | Lends a copy, from `barcode`, `branch_id` and `card_id`, unless it's due to someone else. A shelved copy is also lent if it isn't earmarked for another card's hold. Answers with the `hold` that was collected, if any |
 | `POST /losses` | desk | Marks the copy with this `barcode` as lost until it's next scanned. Its hold goes back to its place in line |
-| `GET /branches/:id/pull-list` | desk | Lists the copies to fetch and check in: shelved ones that a hold could have, and set-aside ones whose hold has ended |
+| `POST /skips` | desk | Keeps the shelved copy with this `barcode` from being earmarked for 72 hours, or until it's checked in, lent or lost. Any other copy gets 409 `not_shelved` |
+| `GET /branches/:id/pull-list` | desk | Lists the copies to fetch and check in: shelved ones that are earmarked for a hold that its card has room for, each with that `hold_id`, and set-aside ones whose hold has ended |
 | `GET /branches/:id/demand` | desk | Ranks titles by the holds waiting at the branch per copy able to serve it. Those with no such copy come first, with a null `holds_per_copy` |
 | `GET /branches/:id/late-transits?days=` | desk | Lists the copies in transit to the branch that were sent at least `days` times 24 hours ago (0 to 365, or 5 if left out), oldest first. Each has its `sent_at`, `sent_from_branch_id` and any `hold_id` |
 | `GET /copies?title_id=`, `GET /accounts` | desk | Lists them |
 | `POST /branches`, `POST /titles` | admin | Adds one, from its `name` |
+| `PATCH /branches/:id` | admin | Sets `is_pulling`. While that's false, the branch's copies aren't earmarked |
 | `POST /copies` | admin | Adds one, from `barcode`, `title_id`, `home_branch_id` and, optionally, `is_local_only` |
 | `POST /accounts` | admin | Adds one, from `name` and `role` |
 | `POST /accounts/:id/token` | admin | Issues a `token`, which ends the last one that was issued. Account 1 gets none, but 409 `uses_admin_token` |
@@ -67,9 +71,16 @@ A hold's `status` goes from `waiting`, by `in_transit` if need be, to `ready`, a
 - Filling a hold, ending it or putting it back in line keeps its place, card, title and pickup branch. The last two leave it with no deadline.
 - A loan is refused just if the copy is on loan, is due to another card, or is local-only and away from home. The reason that's given is true.
 
+**Proved,** of a title's earmarks (src/earmarks.stet), for the holds and copies that it's given, in the order given:
+- A hold earmarks at most one copy, and only one that it's eligible for. No copy is earmarked twice.
+- A hold has an earmark whenever it's eligible for a copy that no earlier hold has earmarked. Of those it gets a local-only one at its pickup branch, or else another there, or else any, and the first if several tie.
+
+Finding those holds and copies, putting them in order, and which earmarks a card has room for (src/shelves.stet) are only tested.
+
 **Proved,** of the desks' answers (src/desk.stet):
 - A check-in's answer is for the hold that was found for the scanned copy. It says to set the copy aside just when it shows that hold as ready, which is just when the scan was at the pickup branch. It never says to reshelve a copy that has a hold.
 - A check-out that succeeds isn't one of the loans that are refused above. It shows the hold that was found, if any, as collected by the borrower.
+- A check-out goes by the hold that a check-in would find, unless the copy is shelved and that hold is another card's. That it then goes by the copy's earmark is only tested, and checked by the database.
 
 **Proved,** of every route (src/main.stet): nothing is written until the caller's token has been checked again. That the check refuses a replaced token is only tested.
 
@@ -77,6 +88,7 @@ The proofs stop at SQL. They don't show that the right copy, line and counts wer
 
 **Checked by the database at each commit** (src/database.stet), whichever route or job writes:
 - A hold is filled only if it's eligible and no earlier eligible hold is waiting. A copy is reshelved, sent home or lent to a walk-in only if no eligible hold is waiting.
+- The one exception is a loan from the shelf, which may pass eligible holds if each of them has earmarked another copy. The database works out those earmarks for itself.
 - A hold has one copy and a copy one hold. That copy is set aside at the hold's pickup branch if the hold is ready, and otherwise on its way there.
 - A local-only copy is never recorded anywhere but at home, or assigned to a hold that's picked up elsewhere.
 - A hold starts by waiting, keeps its place, isn't deleted while it's open, and stays ended. It gives its copy back only if that's lost, is collected only if that's lent, and expires only if it was ready.
@@ -85,14 +97,28 @@ The proofs stop at SQL. They don't show that the right copy, line and counts wer
 
 A check sees only what's written, so a check-in writes its copy even if nothing changes. The checks on the line, and on giving back or collecting a copy, rely on every writer being serializable, as the server is. With all the checks, 16 desks on two servers made about 1,050 check-ins a second. While Postgres's statistics say that no hold has a copy, as just after an import, they make about 250, until it next analyzes the `hold` table.
 
-**Only tested:** sign-in and roles, that patrons are kept apart, that a title's holds commit in the order of their ids and times, when a hold expires, the pull list, the demand report, the late list, and that a valid request is accepted.
+**Only tested:** sign-in and roles, that patrons are kept apart, that a title's holds commit in the order of their ids and times, when a hold expires, skips, branches that aren't pulling, the pull list, the demand report, the late list, and that a valid request is accepted.
 - The server is compared with a plain model on generated steps, and searched for a request that gets a 500.
 - Check-ins, check-outs, losses, cancellations, freezes, changes of pickup, lowered caps and expiry are forced to overlap in pairs, and have to act as if they took turns. Check-ins are also raced in a simulation and across two real servers, and crashed partway through.
+- Loans of spare copies, skips and closings of a branch are forced to overlap with each of those steps, and with each other. Walk-ins also race for a title's copies across two real servers.
 - One card's holds are raced to its hold limit, in forced overlaps and across two real servers.
-- The upgrade is run on rows from before hold limits and late lists, including a token that was issued to account 1.
+- The upgrade is run on rows from before hold limits and late lists, including a token that was issued to account 1, and on rows from before earmarks.
 - Each route that writes is sent with a token that's replaced partway through.
 - A patron's replies are compared with and without another's waiting hold, apart from placing a hold, which is compared for two titles that the other might want.
 - Each of the database's checks above is sent a write that it has to refuse.
 - A script runs it with 400,000 copies and 150,000 holds. There a check-in took 6 ms, or 0.3 s if it had to pass over 50,000 frozen holds, and the demand report took about 0.4 s. By hand, passing over 50,000 cards at their cap took 1 s.
 - Another script checks that a long search costs about what a short one does, that a report's cost doesn't multiply a title's copies by its holds, and that a pull list's page costs no more as the list grows.
-- A third reads a pull list of 9,000 rows, among 500,000 copies and 200,000 holds. All of its pages took under a second.
+- A third has 20 branches, 500,000 copies and 200,000 holds, with five copies a title and four holds a card. All the pages of a pull list of 6,800 rows took 1.8 s, and a check-out took 8 ms.
+
+A pull list takes longer where titles have more copies or cards have more holds, since each page works out its titles' earmarks afresh. These were timed by hand on four cores, in libraries of that same size. Most miss the three seconds that were asked for (see NOTES.md).
+
+| Library | A branch's whole list |
+|-|-|
+| Five copies a title, and one title with 300 copies and a very long line | 1.5 s |
+| Ten copies a title, with most holds on a few of the titles | 3 s |
+| Five copies a title, and 50 holds on every card, with caps of 5, 10 or 25 | 2 s, 3 s or 5 s |
+| 20 copies a title | 4 s |
+| 100 copies a title, added together or at random | 4.5 s or 11 s |
+| Popular titles with up to 1,500 copies, or up to 10,000, added at random | 6 s or 14 s |
+
+No page took over 0.4 s. A check-out took under 0.04 s for a title with up to 1,500 copies, and 1.3 s for one with 200,000.
