@@ -1,7 +1,7 @@
 # Notes
 
 ## Open questions about the spec
-- Does the pull list's limit of three seconds have to hold however the 500,000 copies and 200,000 holds are spread? It does with about five copies a title and a few holds a card. It doesn't with 20 or more copies a title, or with every card at 50 holds and a high cap (README.md has the times). Storing earmarks could meet it, but check-ins would have to keep them up, and those mustn't get slower. So they aren't stored.
+- Should there be a limit on changing the pickup branch while a copy is on its way? A patron who changes it before each arrival keeps the copy traveling, and their week never starts. Each `send` also restarts the copy's time in transit, so it needn't ever be late. No limit was asked for, so there's none.
 
 ## Rules that must always hold
 1. Nobody gets a copy ahead of me if I asked first and could have had it, unless it was lent from the shelf and another is earmarked for me. That holds however many desks lend at once.
@@ -17,11 +17,16 @@
 11. Nothing but the current `ADMIN_TOKEN` signs in the first administrator.
 12. My hold has an earmark whenever it's eligible for an available copy that no earlier hold has earmarked.
 13. The pull lists never ask for two copies for my hold, or for more than my card has room for.
+14. Changing my pickup branch never costs me my place in line.
+15. A copy is only set aside for me at my current pickup branch, even if it's scanned just as I change that.
+16. A refused change leaves my hold and its copy as they were.
 
 ## Other rules
 - A card has at most one open hold on a title. A hold that's placed again goes to the back of the line.
 - A hold's `placed_at` is when it got its place, so a title's line is in order of those times.
-- Only its patron changes or cancels a hold. It can be frozen or given another pickup branch only while it's waiting.
+- Only its patron changes or cancels a hold. It can be frozen or unfrozen only while it's waiting, and given another pickup branch while it's waiting or in transit.
+- A hold in transit takes its copy with it to the new pickup branch, whatever its card's cap and whoever else is waiting. It stays in transit until the copy is checked in there, even if that branch sent it.
+- A local-only copy can't follow its hold (rule 4), so that change gets 409 `local_only`, and the hold keeps its copy. `not_waiting` comes before `unknown_branch`, and that before `local_only`.
 - A hold is accepted even if no copy can serve its pickup branch yet.
 - A patron may make 300 changes to holds in 10 minutes on each server, and then gets 429. Ended holds are kept.
 - Once a copy is assigned, it stays with that hold, even if an earlier hold is unfrozen or the card's cap is lowered. If it's checked in at the wrong branch, it's sent on.
@@ -33,6 +38,7 @@
 - A title's waiting holds, earliest first, each earmark one available copy that they're eligible for: a local-only one at the pickup branch, or else another there, or else any. Ties go to the lower `copy_id`.
 - Earmarks follow from how things stand now. They don't count toward a cap, and patrons don't see them.
 - A pull list has a shelved copy only if it's earmarked. A card's room is its cap less its assigned copies, and only that many of its earmarks are listed, earliest hold first. The rest keep their copies, unlisted.
+- A whole pull list takes under three seconds in a library of 500,000 copies and 200,000 holds, with about five copies a title and a few holds a card. Other libraries may take longer.
 - A branch that isn't pulling still lists its set-aside copies whose holds have ended.
 - A shelved copy is assigned to a hold only when it's checked in, and then to the earliest eligible hold, whatever it was earmarked for.
 - A shelved copy is always lent to the earliest eligible hold's card. Anyone else may have it unless it's earmarked for another card's hold. For that decision, the scanned copy counts as available.
@@ -41,4 +47,5 @@
 - Hold ids come from one counter, so they show how many holds others have placed, though not whose or on what.
 - `too_many_holds` is given only if no other refusal applies. A card that's above its limit keeps its holds, and they're served as usual.
 - Each check-in that answers `send` starts a copy's time in transit again. Being late changes nothing by itself.
+- A change of pickup moves a copy to the new branch's late list, with the same `sent_at` and `sent_from_branch_id`.
 - A copy that was in transit before sendings were recorded counts from that upgrade, and has no `sent_from_branch_id`.
