@@ -161,7 +161,7 @@ pub fn titles_for_admin(admin: Admin) -> sql.Writable<Titles, sql.Everyone> {
 }
 
 pub type Copies {}
-Copies is tables.Unowned { name = "copy" }
+Copies is tables.Shared { name = "copy" }
 
 pub Copies is row_ids.Table {
   Key = Int
@@ -170,6 +170,14 @@ pub Copies is row_ids.Table {
 
 pub fn copies_for_staff(staff: Staff<Bearer>) -> sql.Writable<Copies, sql.Everyone> {
   Copies.whole().for_staff(staff)
+}
+
+// The only copies that a patron's request can reach.
+pub fn copies_on_their_way(patron: Patron) -> sql.Writable<Copies, sql.Everyone> {
+  Copies.rows().restrict_to("""
+    exists (
+      select 1 from {own_holds(patron)} where hold.copy_id = copy.id and hold.status = 'in_transit')
+    """)
 }
 
 // ## Cards

@@ -9,7 +9,8 @@ import server/row
 import server/row_ids { Id }
 import server/verbs { Verbs }
 import ./access { Bearer, Branches, Copies, Patron, Titles }
-import ./catalog
+import ./catalog { Item }
+import ./queue
 
 pub fn add_routes(edit router: http.Router<Bearer>) {
   router.read("GET /holds", list_holds)
@@ -96,8 +97,9 @@ HoldChanges is Json { null_is_none = false }
 fn change_hold(patron: Patron, edit tx: Tx, id: Int, changes: HoldChanges) -> Hold {
   holds = access.own_holds(patron)
   hold = error.found(tx.find<Hold>(holds, id))
-  if hold.status != :waiting {
-    fail error.conflict("Only a waiting hold can be changed.", code: "not_waiting")
+  is_only_pickup = changes.pickup_branch_id is not none and changes.is_frozen is none
+  if not (hold.status == :waiting or (hold.status == :in_transit and is_only_pickup)) {
+    fail error.conflict("Only a waiting hold can be changed in that way.", code: "not_waiting")
   }
 
   if changes.pickup_branch_id is some(branch_id) { catalog.check_branch_exists(edit tx, branch_id) }
@@ -107,8 +109,21 @@ fn change_hold(patron: Patron, edit tx: Tx, id: Int, changes: HoldChanges) -> Ho
     pickup_branch_id: changes.pickup_branch_id else hold.pickup_branch_id,
   }
 
+  // The copy is saved before its hold, as at the desks, so that the two can't deadlock.
+  if hold.status == :in_transit { redirect_copy(edit tx, patron, changed) }
   tx.save(holds, hold, changed)
   changed
+}
+
+// Has the hold's copy go to its pickup branch. When it was sent, and from where, stay as they are.
+fn redirect_copy(edit tx: Tx, patron: Patron, hold: Hold) {
+  copies = access.copies_on_their_way(patron)
+  item = row.required(tx.one<Item>("select * from {copies} where id = {hold.copy_id}"))
+  if not queue.can_serve(item, hold.pickup_branch_id) {
+    fail error.conflict("Your copy can only be picked up at its home branch.", code: "local_only")
+  }
+
+  tx.save(copies, item, Item { ..item, branch_id: hold.pickup_branch_id })
 }
 
 // A copy that was assigned to the hold goes to the next in line when it's next checked in.

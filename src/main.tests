@@ -13,13 +13,17 @@ fn set_up_patron(name: Str) -> Customer {
   (patron, clerk) = (make_patron(name), add_person("desk", :desk))
   branch = make_branch("branch {patron.id}")
   expect set_pulling(branch, true).status() == 200
-  titles = List.filled_by(3, _ => make_title("Emma"))
+  titles = List.filled_by(4, _ => make_title("Emma"))
   barcode = "copy {patron.id}"
   make_copy(barcode, titles[0], branch)
 
   line = titles.map(title => patron.place(title, branch))
   patron.set_frozen(line[1], true)
   expect clerk.try_check_in(barcode, branch).int_at("hold.id") == line[0]
+  other_branch = make_branch("other branch {patron.id}")
+  make_copy("sent {patron.id}", titles[3], other_branch)
+  expect clerk.try_check_in("sent {patron.id}", other_branch).text_at("action") == "send"
+  expect patron.move_pickup(line[3], other_branch).status() == 200
   make_copy("spare {patron.id}", make_title("Dune"), branch)
   expect clerk.skip("spare {patron.id}").status() == 204
   expect clerk.check_out("spare {patron.id}", branch, patron.id).status() == 200
@@ -45,7 +49,9 @@ fn set_up_patron(name: Str) -> Customer {
     ],
     never_changes: [
       ([patron.client], "select * from card"),
-      ([patron.client], "select * from copy"),
+      // All that a patron changes of a copy is where their own is going.
+      ([patron.client], "select * from copy where barcode <> 'sent ' || {patron.id}"),
+      ([patron.client], "select (to_jsonb(copy) - 'branch_id')::text from copy"),
       ([patron.client, clerk.client], "select * from branch"),
       ([patron.client, clerk.client], "select id, name, role, token_hash::text from account"),
     ],

@@ -198,7 +198,12 @@ pub fn Model.apply(edit self, step: Step) -> Text {
     }
     :move_pickup(who, title, pickup) => {
       edit request = @requests[@last_request(who, title) else return skipped]
-      if request.status != "waiting" { return "409" }
+      if request.status is not "waiting" | "in_transit" { return "409" }
+      if request.book is some(book) {
+        if @books[book].is_local and pickup != @books[book].home { return "409" }
+        @books[book].at = pickup
+      }
+
       request.pickup = pickup
     }
     :cancel(who, title) => {
@@ -259,8 +264,7 @@ pub fn Model.send(self, step: Step, people: People) -> Text {
     }
     :move_pickup(who, title, pickup) => {
       at = @last_request(who, title) else return skipped
-      body = json.object().put("pickup_branch_id", pickup).finish()
-      patrons[who].client.patch("/holds/{at + 1}", body)
+      patrons[who].move_pickup(at + 1, pickup)
     }
     :cancel(who, title) => {
       at = @last_request(who, title) else return skipped
@@ -399,6 +403,22 @@ test "the server agrees with a plain model of the library" (rounds: Rounds) {
     }
 
     for branch in 1..=3 { model.compare_lists(dee, branch) }
+  })
+}
+
+// Generated steps seldom change the pickup of a hold whose copy is on its way.
+test "the server agrees with the model on each change of pickup in transit" {
+  set_time_limit(5m)
+  (is_local, pickup, next_scan) = (each(false, true), each(1..=3), each(1..=3))
+  with_library(dee => {
+    var model = Model { caps: [1, 1], books: [Book { title: 1, home: 1, is_local, at: 1 }] }
+    people = model.set_up(dee)
+    sending: List<Step> = [:place(0, 1, 1), :place(1, 1, 1), :check_in(0, 2), :pass_four_days]
+    for step in sending { model.take_step(step, people) }
+    for step in [Step.move_pickup(0, 1, pickup), :check_in(0, next_scan), :move_pickup(0, 1, 1)] {
+      model.take_step(step, people)
+      for branch in 1..=3 { model.compare_lists(dee, branch) }
+    }
   })
 }
 

@@ -25,7 +25,7 @@ spec fn must_wait(hold: Candidate, item: Item) -> Bool {
     or (item.is_local_only and hold.pickup_branch_id != item.home_branch_id)
 }
 
-fn can_serve(item: Item, branch_id: Id<Branches>) -> Bool {
+pub fn can_serve(item: Item, branch_id: Id<Branches>) -> Bool {
   not item.is_local_only or branch_id == item.home_branch_id
 }
 

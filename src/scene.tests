@@ -90,6 +90,10 @@ pub fn Person.set_frozen(self, hold_id: Int, is_frozen: Bool) {
   expect @client.patch("/holds/{hold_id}", body).status() == 200
 }
 
+pub fn Person.move_pickup(self, hold_id: Int, branch_id: Int) -> Reply {
+  @client.patch("/holds/{hold_id}", json.object().put("pickup_branch_id", branch_id).finish())
+}
+
 // The ids of the branches and the title that `with_library` adds.
 pub const central = 1
 pub const north = 2
