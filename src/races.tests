@@ -144,3 +144,11 @@ test "a check-in and any other step act as if they took turns, if one is half sa
 test "a check-in and a loss of the same copy don't deadlock" {
   race(:in_transit, :after_its_first_write, :check_in(wanted, north), :lose(wanted))
 }
+
+// The copy has been saved and its hold hasn't, or the other step is that far.
+test "a change of pickup in transit and any other step act as if they took turns, if one is half saved" {
+  set_time_limit(5m)
+  (move, rival) = (Step.move_pickup(ann, emma, central), each(rivals))
+  (first, second) = each((move, rival), (rival, move))
+  race(:in_transit, :after_its_first_write, first, second)
+}

@@ -1,4 +1,5 @@
 // Changing a hold's pickup branch while its copy is on the way.
+import tasks
 import server/scenarios { day, move_clock, wait }
 import server/test_db
 import ./scene {
@@ -169,5 +170,25 @@ test "a change of pickup moves no other copy, even one that's on its way to the 
     expect ann.move_pickup(hold, south).status() == 200
     expect dee.late_list(north, "days=0") == ["E1", "D2"]
     expect dee.late_list(south, "days=0") == ["D1"]
+  })
+}
+
+test "a copy that's scanned just as its hold moves is set aside only at the current pickup branch" {
+  with_library(dee => {
+    (ann, hold) = send_to_ann(dee)
+    (moved, slip) = simulate(
+      only: [],
+      () => tasks.all(() => ann.move_pickup(hold, south), () => dee.check_in("E1", north)),
+    )
+    now = ann.client.get("/holds/{hold}")
+    if moved.status() == 200 {
+      expect slip == "send to South for hold {hold}"
+      expect now.text_at("status") == "in_transit" and now.int_at("pickup_branch_id") == south
+    } else {
+      expect refusal(moved) == "409 not_waiting" and slip == "set_aside at North for hold {hold}"
+      expect now.text_at("status") == "ready" and now.int_at("pickup_branch_id") == north
+    }
+
+    expect dee.client.get("/copies").int_at("items.0.branch_id") == now.int_at("pickup_branch_id")
   })
 }

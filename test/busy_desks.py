@@ -84,6 +84,47 @@ def race_for_spare_copies(copies, holds):
     assert listed() == list(zip(barcodes, line))
 
 
+def race_pickups_with_arrivals(count):
+    """Each patron moves from branch 2 to 3 on one server, as the other scans their copy at 2."""
+    title = call("POST", "/titles", {"name": "Emma"})["id"]
+    sent = []
+    for n in range(count):
+        token, barcode = add_patron(n), f"{title}-{n}"
+        call("POST", "/holds", {"title_id": title, "pickup_branch_id": 2}, token)
+        call("POST", "/copies", {"barcode": barcode, "title_id": title, "home_branch_id": 1})
+        hold = call("POST", "/check-ins", {"barcode": barcode, "branch_id": 1})["hold"]
+        sent.append((f"/holds/{hold['id']}", token, barcode))
+
+    def is_moved(path, token):
+        try:
+            call("PATCH", path, {"pickup_branch_id": 3}, token, server=0)
+        except AssertionError as refusal:
+            assert ": 409 " in str(refusal) and "not_waiting" in str(refusal), refusal
+            return False
+        return True
+
+    with ThreadPoolExecutor(16) as pool:
+        races = [
+            (
+                path,
+                pool.submit(is_moved, path, token),
+                pool.submit(call, "POST", "/check-ins", {"barcode": barcode, "branch_id": 2}, server=1),
+            )
+            for path, token, barcode in sent
+        ]
+
+    copies = {copy["id"]: copy for copy in call("GET", f"/copies?title_id={title}")["items"]}
+    for path, moved, scanned in races:
+        slip, hold = scanned.result(), call("GET", path)
+        copy = copies[hold["copy_id"]]
+        assert (slip["action"], hold["status"], copy["status"]) == (
+            ("send", "in_transit", "in_transit") if moved.result() else ("set_aside", "ready", "set_aside")
+        )
+        branch = 3 if moved.result() else 2
+        assert slip["branch_id"] == hold["pickup_branch_id"] == copy["branch_id"] == branch
+    print(f"{sum(moved.result() for _, moved, _ in races)} of {count} pickups moved in time")
+
+
 with servers(2):
     branches = [call("POST", "/branches", {"name": f"branch {n}"})["id"] for n in range(BRANCHES)]
     titles = [call("POST", "/titles", {"name": f"title {n}"})["id"] for n in range(TITLES)]
@@ -125,3 +166,4 @@ with servers(2):
     race_to_hold_limit(50, tries=80)
     race_for_spare_copies(5, holds=2)
     race_for_spare_copies(80, holds=20)
+    race_pickups_with_arrivals(100)

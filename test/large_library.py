@@ -59,6 +59,11 @@ with servers(1):
     call("PUT", "/cards/1", {"cap": 1_000_000})
     assert timed("POST", "/holds", {"title_id": 1, "pickup_branch_id": 1})["id"] == 150001
 
+    # A change of pickup while the copy is on its way, for that same hold.
+    assert call("POST", "/check-ins", {"barcode": "copy 2", "branch_id": 3})["hold"]["id"] == 150001
+    assert timed("PATCH", "/holds/150001", {"pickup_branch_id": 4})["status"] == "in_transit"
+    assert call("GET", "/branches/4/late-transits?days=0")["items"][0]["hold_id"] == 150001
+
     # 100,000 copies that were all sent at the same moment.
     sql("""
         insert into copy (barcode, title_id, home_branch_id, is_local_only, status, branch_id)
