@@ -106,6 +106,19 @@ fn check_out(desk: Desk, edit tx: Tx, scan: CheckOut) -> Loan {
       and any find_copy(_, _, barcode) returned found { barcode == scan.barcode and found == item }
   }
 
+  // Nobody borrows a copy that's due to another card. If a check-in would give it to one, it's lent
+  // only from the shelf, and only if it's spare.
+  claim if succeeds {
+    any find_copy(_, _, barcode) returned item {
+      barcode == scan.barcode and any hold_for(_, _, asked) returned first {
+        asked == item
+          and if first is some(hold) and hold.card_id != scan.card_id {
+            item.status == :shelved and was_found_spare(item, scan.card_id)
+          }
+      }
+    }
+  }
+
   // The borrower takes nobody else's copy, and their own hold is collected if it was due this one.
   claim if succeeds {
     any hold_for_loan(_, _, item, _) returned found {
@@ -144,31 +157,54 @@ fn check_out(desk: Desk, edit tx: Tx, scan: CheckOut) -> Loan {
   Loan { hold: collected }
 }
 
+// Whether the title's earmarks were worked out, counting this copy as available, and none of them
+// has it for another card.
+spec fn was_found_spare(item: Item, card_id: Int) -> Bool {
+  any shelves.find_earmarks(_, _, title_ids, scanned) returned earmarks {
+    title_ids.has(item.title_id) and scanned == some(item.id) and every earmark in earmarks {
+      if earmark.copy_id == item.id { earmark.hold.card_id == card_id }
+    }
+  }
+}
+
 // The hold that a loan to this card would collect, or another card's that stands in its way. It's
-// the one that a check-in would find, unless that's another card's and the copy is shelved.
+// the one that a check-in would find, unless that's another card's and the copy is shelved and
+// spare.
 fn hold_for_loan(edit tx: Tx, staff: Staff<Bearer>, item: Item, card_id: Int) -> Hold? {
   claim if succeeds {
     any hold_for(_, _, asked) returned first {
+      is_anothers = first is some(hold) and hold.card_id != card_id
       asked == item
         and (result == first
-          or (item.status == :shelved and first is some(hold) and hold.card_id != card_id))
+          or (is_anothers and item.status == :shelved and was_found_spare(item, card_id)))
     }
+  }
+
+  // The hold that's first in line doesn't stand in the way of a spare copy.
+  claim if succeeds {
+    not was_found_spare(item, card_id)
+      or any own_eligible_hold(_, _, asked, borrower) returned own {
+        asked == item and borrower == card_id and result == own
+      }
   }
 
   first = try hold_for(edit tx, staff, item)
   if first.card_id == card_id or item.status != :shelved { return first }
 
   earmarks = shelves.find_earmarks(edit tx, staff, [item.title_id], scanned: item.id)
-  hold_id = earmarks.first_where(earmark => earmark.copy_id == item.id)?.hold.id
-    else try own_eligible_hold(edit tx, staff, item, card_id)
-  row.required(tx.find<Hold>(access.holds_for_staff(staff), hold_id))
+  if earmarks.any(earmark => earmark.copy_id == item.id and earmark.hold.card_id != card_id) {
+    return first
+  }
+
+  own_eligible_hold(edit tx, staff, item, card_id)
 }
 
-fn own_eligible_hold(edit tx: Tx, staff: Staff<Bearer>, item: Item, card_id: Int) -> Int? {
+fn own_eligible_hold(edit tx: Tx, staff: Staff<Bearer>, item: Item, card_id: Int) -> Hold? {
   own = tx.all<Candidate>(
     "select * from {waiting_holds(staff, item)} line where line.card_id = {card_id}"
   )
-  queue.earliest_eligible(item, own)?.id
+  chosen = try queue.earliest_eligible(item, own)
+  row.required(tx.find<Hold>(access.holds_for_staff(staff), chosen.id))
 }
 
 // ## Losing a copy
