@@ -42,7 +42,7 @@ The roles are `patron`, `desk` and `admin`, and each may do all that the one bef
 | `GET /cards/:id` | patron | Shows a card's `cap` and `hold_limit`. Staff see anyone's |
 | `POST /holds` | patron | Places a hold, from `title_id` and `pickup_branch_id`. Gets 409 `too_many_holds` if the card already has `hold_limit` holds that are waiting, frozen, in transit or ready |
 | `GET /holds?card_id=&title_id=&status=`, `GET /holds/:id` | patron | Shows your holds, earliest first. Staff see everyone's |
-| `PATCH /holds/:id` | patron | Sets `is_frozen` or `pickup_branch_id` on your waiting hold |
+| `PATCH /holds/:id` | patron | Sets `is_frozen` or `pickup_branch_id` on your waiting hold. One that's in transit takes just a `pickup_branch_id`, and its copy then goes there, or you get 409 `local_only` if that can't leave its home. Any other change gets 409 `not_waiting` |
 | `DELETE /holds/:id` | patron | Cancels your hold |
 | `POST /check-ins` | desk | Takes `barcode` and `branch_id`. Answers with an `action` (`set_aside`, `send` or `reshelve`), the `branch_id` where the copy ends up, and its `hold` if it has one |
 | `POST /check-outs` | desk | Lends a copy, from `barcode`, `branch_id` and `card_id`, unless it's due to someone else. A shelved copy is also lent if it isn't earmarked for another card's hold. Answers with the `hold` that was collected, if any |
@@ -80,7 +80,7 @@ Finding those holds and copies, putting them in order, and which earmarks a card
 **Proved,** of the desks' answers (src/desk.stet):
 - A check-in's answer is for the hold that was found for the scanned copy. It says to set the copy aside just when it shows that hold as ready, which is just when the scan was at the pickup branch. It never says to reshelve a copy that has a hold.
 - A check-out that succeeds isn't one of the loans that are refused above. It shows the hold that was found, if any, as collected by the borrower.
-- A check-out goes by the hold that a check-in would find, unless the copy is shelved and that hold is another card's. That it then goes by the copy's earmark is only tested, and checked by the database.
+- Nobody borrows a copy that's due to another card, going by the hold and the earmarks that were found. If a check-in would give the copy to another card's hold, it's lent only if it's shelved, its title's earmarks were worked out with it counted as available, and none of them has it for another card. Otherwise a check-out goes by the hold that a check-in would find, whatever the earmarks. Finding that hold and those earmarks is only tested, and checked by the database.
 
 **Proved,** of every route (src/main.stet): nothing is written until the caller's token has been checked again. That the check refuses a replaced token is only tested.
 
@@ -97,9 +97,10 @@ The proofs stop at SQL. They don't show that the right copy, line and counts wer
 
 A check sees only what's written, so a check-in writes its copy even if nothing changes. The checks on the line, and on giving back or collecting a copy, rely on every writer being serializable, as the server is. With all the checks, 16 desks on two servers made about 1,050 check-ins a second. While Postgres's statistics say that no hold has a copy, as just after an import, they make about 250, until it next analyzes the `hold` table.
 
-**Only tested:** sign-in and roles, that patrons are kept apart, that a title's holds commit in the order of their ids and times, when a hold expires, skips, branches that aren't pulling, the pull list, the demand report, the late list, and that a valid request is accepted.
+**Only tested:** sign-in and roles, that patrons are kept apart, that a title's holds commit in the order of their ids and times, when a hold expires, which changes to a hold are accepted, that a refused one changes nothing, skips, branches that aren't pulling, the pull list, the demand report, the late list, and that a valid request is accepted.
 - The server is compared with a plain model on generated steps, and searched for a request that gets a 500.
 - Check-ins, check-outs, losses, cancellations, freezes, changes of pickup, lowered caps and expiry are forced to overlap in pairs, and have to act as if they took turns. Check-ins are also raced in a simulation and across two real servers, and crashed partway through.
+- A change of pickup in transit is also overlapped with each of those steps while one of the two is half saved. It's raced against its copy's arrival in a simulation and across two real servers.
 - Loans of spare copies, skips and closings of a branch are forced to overlap with each of those steps, and with each other. Walk-ins also race for a title's copies across two real servers.
 - One card's holds are raced to its hold limit, in forced overlaps and across two real servers.
 - The upgrade is run on rows from before hold limits and late lists, including a token that was issued to account 1, and on rows from before earmarks.
@@ -110,7 +111,7 @@ A check sees only what's written, so a check-in writes its copy even if nothing 
 - Another script checks that a long search costs about what a short one does, that a report's cost doesn't multiply a title's copies by its holds, and that a pull list's page costs no more as the list grows.
 - A third has 20 branches, 500,000 copies and 200,000 holds, with five copies a title and four holds a card. All the pages of a pull list of 6,800 rows took 1.8 s, and a check-out took 8 ms.
 
-A pull list takes longer where titles have more copies or cards have more holds, since each page works out its titles' earmarks afresh. These were timed by hand on four cores, in libraries of that same size. Most miss the three seconds that were asked for (see NOTES.md).
+A pull list takes longer where titles have more copies or cards have more holds, since each page works out its titles' earmarks afresh. These were timed by hand on four cores, in libraries of that same size. The limit of three seconds is only for about five copies a title and a few holds a card, and these times have been accepted.
 
 | Library | A branch's whole list |
 |-|-|
