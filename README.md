@@ -107,7 +107,7 @@ A check sees only what's written, so a check-in writes its copy even if nothing 
 - Each route that writes is sent with a token that's replaced partway through.
 - A patron's replies are compared with and without another's waiting hold, apart from placing a hold, which is compared for two titles that the other might want.
 - Each of the database's checks above is sent a write that it has to refuse.
-- A script runs it with 400,000 copies and 150,000 holds. There a check-in took 6 ms, or 0.3 s if it had to pass over 50,000 frozen holds, and the demand report took about 0.4 s. By hand, passing over 50,000 cards at their cap took 1 s.
+- Three scripts take too long for the gate, so `slow/run` runs them. One has 400,000 copies and 150,000 holds. There a change of pickup in transit took under 30 ms, a check-in took 6 ms, or 0.3 s if it had to pass over 50,000 frozen holds, and the demand report took about 0.4 s. By hand, passing over 50,000 cards at their cap took 1 s.
 - Another script checks that a long search costs about what a short one does, that a report's cost doesn't multiply a title's copies by its holds, and that a pull list's page costs no more as the list grows.
 - A third has 20 branches, 500,000 copies and 200,000 holds, with five copies a title and four holds a card. All the pages of a pull list of 6,800 rows took 1.8 s, and a check-out took 8 ms.
 

@@ -1,4 +1,4 @@
-"""Starts the built program and calls it, for the scripts in this folder."""
+"""Starts the built program and calls it, for the scripts here and in slow/."""
 import contextlib
 import json
 import os
