@@ -64,31 +64,30 @@ A hold's `status` goes from `waiting`, by `in_transit` if need be, to `ready`, a
 
 ## How sure it is
 
-**Proved,** of the functions that decide (src/queue.stet and the end of src/holds.stet):
-- Of the holds that it's given, the earliest eligible one gets the copy, and the copy goes to nobody only if none is eligible. A frozen hold or a card at its cap is never chosen.
-- A copy is routed to its hold's pickup branch, or else home, and is sent only if it isn't there yet. A local-only copy that has no hold yet is routed home, whoever is waiting.
-- A hold is ready, and has a deadline, just when its copy is checked in at the pickup branch. The deadline is 7 days after the time that it's given, and scanning the copy there again doesn't move it.
-- Filling a hold, ending it or putting it back in line keeps its place, card, title and pickup branch. The last two leave it with no deadline.
-- A loan is refused just if the copy is on loan, is due to another card, or is local-only and away from home. The reason that's given is true.
+The proofs cover what's decided, going by the holds and copies that were found. Finding the right ones, putting them in order, passing them to the code that decides, and saving its answer are only tested. The database also checks much of that, as listed further down.
 
-**Proved,** of a title's earmarks (src/earmarks.stet), for the holds and copies that it's given, in the order given:
+**Proved,** of the line (src/queue.stet and the end of src/holds.stet):
+- The earliest eligible hold gets the copy, and nobody gets it only if no hold is eligible. A frozen hold or a card at its cap is never chosen.
+- A copy goes to its hold's pickup branch, or home if it has no hold. It's sent only if it isn't there yet. A local-only copy that has no hold yet goes home, whoever is waiting.
+- A check-in makes a hold ready just when it's at the pickup branch. The patron then has 7 days, and scanning the copy there again doesn't add to them.
+- A hold keeps its place, card, title and pickup branch when it's filled, collected or canceled, or goes back in line because its copy is lost. It's left with a deadline only if it's ready. Expiring a hold and changing its pickup branch aren't proved.
+
+**Proved,** of a title's earmarks (src/earmarks.stet):
 - A hold earmarks at most one copy, and only one that it's eligible for. No copy is earmarked twice.
-- A hold has an earmark whenever it's eligible for a copy that no earlier hold has earmarked. Of those it gets a local-only one at its pickup branch, or else another there, or else any, and the first if several tie.
+- A hold has an earmark whenever it's eligible for an available copy that no earlier hold has earmarked. It gets a local-only one at its pickup branch, or else another there, or else any. Ties go to the first.
 
-Finding those holds and copies, putting them in order, and which earmarks a card has room for (src/shelves.stet) are only tested.
-
-**Proved,** of the desks' answers (src/desk.stet):
-- A check-in's answer is for the hold that was found for the scanned copy. It says to set the copy aside just when it shows that hold as ready, which is just when the scan was at the pickup branch. It never says to reshelve a copy that has a hold.
-- A check-out that succeeds isn't one of the loans that are refused above. It shows the hold that was found, if any, as collected by the borrower.
-- Nobody borrows a copy that's due to another card, going by the hold and the earmarks that were found. If a check-in would give the copy to another card's hold, it's lent only if it's shelved, its title's earmarks were worked out with it counted as available, and none of them has it for another card. Otherwise a check-out goes by the hold that a check-in would find, whatever the earmarks. Finding that hold and those earmarks is only tested, and checked by the database.
+**Proved,** of the desks' answers (src/desk.stet and the end of src/queue.stet):
+- A check-in's answer is for the scanned copy's hold. It says to set the copy aside just when it shows that hold as ready. It never says to reshelve a copy that has a hold.
+- A copy isn't lent if it's already on loan, or if it's local-only and away from home.
+- Nobody borrows a copy that's due to another card, which means that a check-in would give it to that card's hold. The one exception is a spare copy: one that's shelved and, counting it as available, isn't earmarked for another card. Earmarks don't stop whoever is first in line for the copy.
+- The lending rule refuses a loan only for one of those three reasons, and the one that it gives is true. That every other valid check-out succeeds is only tested.
+- A check-out shows a hold only if it's the borrower's, and shows it as collected, with that copy.
 
 **Proved,** of every route (src/main.stet): nothing is written until the caller's token has been checked again. That the check refuses a replaced token is only tested.
 
-The proofs stop at SQL. They don't show that the right copy, line and counts were read, or that what was decided was saved. The database checks most of that.
-
 **Checked by the database at each commit** (src/database.stet), whichever route or job writes:
 - A hold is filled only if it's eligible and no earlier eligible hold is waiting. A copy is reshelved, sent home or lent to a walk-in only if no eligible hold is waiting.
-- The one exception is a loan from the shelf, which may pass eligible holds if each of them has earmarked another copy. The database works out those earmarks for itself.
+- The one exception is a loan from the shelf, which may pass eligible holds if each of them has earmarked another copy. The database works out those earmarks for itself. If the loan collects a hold, it looks only at the holds ahead of that one, so only the server protects a later hold's earmark.
 - A hold has one copy and a copy one hold. That copy is set aside at the hold's pickup branch if the hold is ready, and otherwise on its way there.
 - A local-only copy is never recorded anywhere but at home, or assigned to a hold that's picked up elsewhere.
 - A hold starts by waiting, keeps its place, isn't deleted while it's open, and stays ended. It gives its copy back only if that's lost, is collected only if that's lent, and expires only if it was ready.
