@@ -24,3 +24,23 @@ The claims hold what README.md says of the functions that decide, but it could b
 - A hold expires, and changes pickup, without going through the proved functions.
 - Whoever is first in line may borrow a copy that's earmarked for someone else.
 - The database checks only the earmarks of holds ahead of the borrower's. With three holds and a copy earmarked for each, the server refused the second card the third's copy, but the same loan committed when it was written in SQL.
+
+## 2027-01-07, again, at 6a4b073
+
+**No wrong answer, lost data or panic was found,** but a stated time limit is missed in some libraries (7, below). This looked where the first review didn't, on the built program:
+- 10,800 random steps in 24 middle-sized libraries, against a new model. They had up to 3,000 copies and 4,000 holds, with long lines, cards with dozens of holds, and most holds frozen or most caps at 0. Every answer matched, and so did the pull lists and demand reports.
+- In eight of those, the database's connections were cut about 900 times, 357 of them just after a commit. Each write was repeated under its `Idempotency-Key` until it got an answer, and none was lost or done twice. Holds that fell due in an outage of 8 s expired within about 2 s of its end.
+- A hold whose row was locked, among 20 that were due. The other 19 expired, and it did once it was free.
+- Servers killed as they started on a new database, and a `pg_dump` restored to another. Both then worked.
+- Misspelled, repeated and null fields, odd queries, and searches in several alphabets.
+- A library with 4,000,000 ended holds, and check-ins that pass over 50,000 holds while 20 desks scan. Those took at most 1 s.
+
+### For the owner to decide
+Each of these was seen. The numbers go on from the first review's.
+
+7. **A large branch's pull list takes three times the limit in NOTES.md.** The library had 20 branches, 500,000 copies, 200,000 holds, five copies a title and four holds a card, which is all that the limit asks. One branch had a quarter of the copies and pickups, and its whole list of 41,500 rows took 9.5 s. With three equal branches, each list took 11 s. With 20 equal ones it took 2.1 s. No page took over 0.1 s, and you've accepted such times for other libraries, so this isn't counted as a bug. Is the limit only for a branch with about a twentieth of the library? If so, NOTES.md and README.md should say that.
+8. **Changing `ADMIN_TOKEN` needn't shut out whoever had it,** though README.md says that it does. Its holder added an `admin` account and issued it a token. On a server with a new `ADMIN_TOKEN`, the old one got 401, but that account still added a branch. Should README.md say to replace the other accounts' tokens too?
+9. **A patron can lose their place because their branch is closed.** A copy was set aside at East, and then East's `is_pulling` was set to false. The patron got 409 `not_waiting` both for freezing the hold and for moving it to Central, and it expired at its deadline. No route lets staff extend a deadline. Should the week run while a branch is closed?
+10. **Staff can be asked for two copies when one patron is waiting, and send both by van.** E1, whose home is East, was set aside at North for Ann, who canceled. Bob was next, for North. North listed E1, and Central listed its shelved E2 for Bob. E2 was checked in first and sent to North, and E1 was then sent to East. Should a set-aside copy with no hold count when copies are earmarked?
+11. **A patron who has borrowed a title can still tie up another copy of it.** Ann's hold was ready with F1, and she borrowed F2 from the shelf. Her hold stayed ready, and Bob, who was next, was refused F1. Likewise a card at its cap borrowed a title that it was waiting for, and once it had room, a second copy was set aside for it. NOTES.md has this rule. Should any loan of a title end the borrower's hold on it?
+12. **Check-ins of much-wanted titles are far slower than README.md's 1,050 a second.** Sixteen desks that never paused, on titles with lines of about 1,000, made about 60 check-ins and 30 check-outs a second, and some waited 2 s. With the 4,000,000 ended holds, one title's line at 15,000, and patrons and reports busy too, eleven desks made 10 check-ins a second, and two got 503 after 14 s. Twenty desks that each scanned once a second waited at most 0.14 s, so this matters only for a sorting machine or a batch.
