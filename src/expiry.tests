@@ -1,5 +1,9 @@
-import server/scenarios { becomes_true, consistently, day, kill, move_clock, start }
-import ./scene { central, emma, make_copy, make_patron, north, refusal, with_library }
+import sql
+import server/scenarios { becomes_true, consistently, day, kill, move_clock, start, wait }
+import ./scene {
+  admin, central, emma, make_copy, make_emmas, make_patron, north, refusal, set_pulling, south,
+  with_library, with_upgraded_server,
+}
 
 with scenarios
 
@@ -43,5 +47,87 @@ test "only a ready hold expires, even if the server was down at its deadline" {
     start([])
     expect becomes_true(5s, () => dee.status_of(4) == "expired")
     expect line.map(id => dee.status_of(id)) == ["collected", "canceled", "in_transit", "expired"]
+  })
+}
+
+// ## Closed branches
+
+// Also lets the expiry job catch up.
+fn pass(time: Duration) {
+  move_clock(time - 3s)
+  wait(3s)
+}
+
+test "a hold doesn't expire while its branch is closed, and then has as long left as it had" {
+  with_library(dee => {
+    make_emmas(1)
+    ann = make_patron("ann")
+    hold = ann.place(emma, south)
+    expect dee.check_in("E1", south) == "set_aside at South for hold {hold}"
+    ready = ann.client.get("/holds/{hold}").body
+    pass(day * 5)
+    expect set_pulling(south, false).status() == 200
+    pass(day * 10)
+    expect ann.client.get("/holds/{hold}").body == ready and dee.pull_list(south) == []
+
+    expect set_pulling(south, false).status() == 200
+    pass(day)
+    expect set_pulling(south, true).status() == 200
+    expect ann.time_left(hold) == day * 2
+    reopened = ann.client.get("/holds/{hold}").body
+    pass(day * 2 - 1m)
+    expect set_pulling(south, true).status() == 200
+    expect ann.client.get("/holds/{hold}").body == reopened
+
+    move_clock(1m)
+    expect becomes_true(5s, () => ann.status_of(hold) == "expired")
+    expect dee.pull_list(south) == ["E1"]
+  })
+}
+
+test "a copy that's set aside at a closed branch waits for seven days in which it's open" {
+  with_library(dee => {
+    make_emmas(2)
+    (ann, bob) = (make_patron("ann"), make_patron("bob"))
+    (anns, bobs) = (ann.place(emma, south), bob.place(emma, north))
+    expect set_pulling(south, false).status() == 200
+    pass(day * 3)
+    expect dee.check_in("E1", south) == "set_aside at South for hold {anns}"
+    expect dee.check_in("E2", north) == "set_aside at North for hold {bobs}"
+    pass(day * 8)
+    expect bob.status_of(bobs) == "expired" and ann.status_of(anns) == "ready"
+
+    expect set_pulling(south, true).status() == 200
+    expect ann.time_left(anns) == day * 7
+    for is_pulling in [false, true] {
+      pass(day)
+      expect set_pulling(south, is_pulling).status() == 200
+    }
+
+    expect ann.time_left(anns) == day * 6
+  })
+}
+
+// Holds 1 and 2 are ready at South and Central, with two days left when the scene begins.
+const ready_at_closed_and_open_branches: Sql = """
+  insert into branch (name, is_pulling) values ('Central', true), ('North', true), ('South', false);
+  insert into title (name) values ('Emma');
+  insert into copy (barcode, title_id, home_branch_id, is_local_only, status, branch_id)
+  values ('E1', 1, 1, false, 'set_aside', 3), ('E2', 1, 1, false, 'set_aside', 1);
+  insert into account (name, role) values ('Ann', 'patron'), ('Bob', 'patron');
+  insert into card (id, cap) values (2, 3), (3, 3);
+  insert into hold (card_id, title_id, pickup_branch_id) values (2, 1, 3), (3, 1, 1);
+  update hold set status = 'ready', copy_id = id, collect_by = now() + interval '49 hours'
+  """
+
+test "a branch that's closed at the upgrade counts as closed from then" {
+  with_upgraded_server(33, ready_at_closed_and_open_branches, () => {
+    staff = scene.Person { id: 1, client: admin() }
+    pass(day * 5)
+    expect staff.status_of(1) == "ready" and staff.status_of(2) == "expired"
+    expect set_pulling(south, true).status() == 200
+    expect staff.time_left(1) == day * 2
+    move_clock(day * 2)
+    expect becomes_true(5s, () => staff.status_of(1) == "expired")
   })
 }

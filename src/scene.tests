@@ -2,6 +2,7 @@
 // network and clock.
 import json
 import sql
+import time
 import server/db { Schema }
 import server/scenarios { Reply, TestClient, as_user }
 import server/test_db
@@ -83,6 +84,13 @@ pub fn Person.place(self, title_id: Int, pickup_branch_id: Int) -> Int {
 
 pub fn Person.status_of(self, hold_id: Int) -> Text {
   @client.get("/holds/{hold_id}").text_at("status")
+}
+
+// How long it is until the hold's `collect_by`, to the nearest minute.
+pub fn Person.time_left(self, hold_id: Int) -> Duration {
+  text = @client.get("/holds/{hold_id}").text_at("collect_by")
+  collect_by = time.parse(text) else panic("collect_by is a time")
+  1m * (collect_by - Clock.now() + 30s).seconds().floor_div(60)
 }
 
 pub fn Person.set_frozen(self, hold_id: Int, is_frozen: Bool) {
