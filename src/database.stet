@@ -220,6 +220,7 @@ pub Migrations is db.Schema {
       "alter table branch add column is_pulling boolean not null default true",
     ),
     db.step("lend_spare_copies", lend_spare_copies),
+    db.step("verify_expiries", verify_expiries),
   ]
 }
 
@@ -425,4 +426,19 @@ const lend_spare_copies: Sql = """
     end if;
     return null;
   end $$
+  """
+
+// A hold doesn't expire while its patron can't get in. This is a plain trigger too, so that a
+// branch's holds needn't take turns.
+const verify_expiries: Sql = """
+  create function verify_expiry() returns trigger language plpgsql as $$
+  begin
+    if not (select is_pulling from branch where id = new.pickup_branch_id) then
+      raise sqlstate '23R01' using constraint = 'hold_expires_at_open_branch';
+    end if;
+    return null;
+  end $$;
+
+  create constraint trigger verify_expiry after update on hold initially deferred
+    for each row when (new.status = 'expired') execute function verify_expiry()
   """

@@ -287,6 +287,18 @@ test "a hold starts by waiting, and can't be deleted or expire while it waits" {
   })
 }
 
+test "a hold can't expire while its branch is closed" {
+  with_library(dee => {
+    make_emmas(1)
+    _ = make_patron("ann").place(emma, north)
+    expect dee.check_in("E1", north) == "set_aside at North for hold 1"
+    for (is_pulling, expected) in [(false, "hold_expires_at_open_branch"), (true, "saved")] {
+      expect set_pulling(north, is_pulling).status() == 200
+      expect outcome(["update hold set status = 'expired', collect_by = null"]) == expected
+    }
+  })
+}
+
 test "a hold keeps its copy unless that's lost, and is collected only if that's lent" {
   with_library(dee => {
     for barcode in ["E1", "E2"] { make_copy(barcode, emma, central) }

@@ -108,6 +108,42 @@ test "a copy that's set aside at a closed branch waits for seven days in which i
   })
 }
 
+// Each spell starts with South open or closed, and perhaps with a scan there. Its length is a
+// multiple of five hours, so that none ends just as a week does.
+type Fives = Int where 1 <= it <= 40
+data Spell { is_open: Bool, scanned: Holder?, fives: Fives }
+type Holder = Int where 0 <= it < 2
+type Spells = List<Spell> where it.size <= 10
+
+test "a patron has seven days in which their branch is open, however often it closes" (
+  spells: Spells,
+) {
+  set_time_limit(5m)
+  with_library(dee => {
+    make_emmas(2)
+    for name in ["ann", "bob"] { _ = make_patron(name).place(emma, south) }
+    expect dee.check_in("E1", south) == "set_aside at South for hold 1"
+
+    // For each hold that has had a copy set aside, how long South has been open since.
+    var open_for: List<Duration> = [0s]
+    for spell in spells {
+      expect set_pulling(south, spell.is_open).status() == 200
+      if spell.scanned is some(at) and (open_for.get(at) else 0s) < day * 7 {
+        expect dee.check_in("E{at + 1}", south) == "set_aside at South for hold {at + 1}"
+        if at == open_for.size { open_for.push(0s) }
+      }
+
+      pass(5h * spell.fives)
+      for at in 0..open_for.size {
+        if spell.is_open { open_for[at] += 5h * spell.fives }
+        left = day * 7 - open_for[at]
+        expect dee.status_of(at + 1) == if left > 0s { "ready" } else { "expired" }
+        if spell.is_open and left > 0s { expect dee.time_left(at + 1) == left }
+      }
+    }
+  })
+}
+
 // Holds 1 and 2 are ready at South and Central, with two days left when the scene begins.
 const ready_at_closed_and_open_branches: Sql = """
   insert into branch (name, is_pulling) values ('Central', true), ('North', true), ('South', false);

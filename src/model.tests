@@ -52,8 +52,9 @@ pub data Request {
   pickup: Int,
   status: Text = "waiting",
   is_frozen: Bool = false,
-  book: Int? = none,  // Only while it's assigned.
-  days_ready: Int = 0,
+  book: Int? = none,          // Only while it's assigned.
+  days_ready: Int = 0,        // Only those on which its branch was open.
+  days_to_deadline: Int = 0,  // What its `collect_by` shows.
 }
 
 // Requests are in the order that they were made, and a hold's id is its position plus one.
@@ -151,9 +152,11 @@ fn Model.check_in(edit self, book: Int, here: Int) -> Text {
   if not is_here {
     request.status = "in_transit"
     request.days_ready = 0
+    request.days_to_deadline = 0
     return "send to {name} for hold {at + 1}"
   }
 
+  if request.status != "ready" { request.days_to_deadline = 7 }
   request.status = "ready"
   @books[book].status = "set_aside"
   "set_aside at {name} for hold {at + 1}"
@@ -214,7 +217,14 @@ pub fn Model.apply(edit self, step: Step) -> Text {
     }
     :change_cap(who, cap) => @caps[who] = cap
     :change_hold_limit(who, limit) => @hold_limits[who] = limit
-    :change_pulling(branch, is_pulling) => @is_pulling[branch - 1] = is_pulling
+    :change_pulling(branch, is_pulling) => {
+      @is_pulling[branch - 1] = is_pulling
+      for edit request in @requests {
+        if is_pulling and request.status == "ready" and request.pickup == branch {
+          request.days_to_deadline = 7 - request.days_ready
+        }
+      }
+    }
     :check_in(book, here) => return @check_in(book, here)
     :check_out(book, here, who) => return "{@check_out(book, here, who)}"
     :lose(book) => {
@@ -235,7 +245,9 @@ pub fn Model.apply(edit self, step: Step) -> Text {
       }
 
       for edit request in @requests {
-        if request.status == "ready" { request.days_ready += 4 }
+        if request.status != "ready" { continue }
+        request.days_to_deadline -= 4
+        if @is_pulling[request.pickup - 1] { request.days_ready += 4 }
         if request.days_ready >= 7 { request.end("expired") }
       }
     }
@@ -313,6 +325,7 @@ pub fn Model.set_up(self, dee: Person) -> People {
 pub fn Model.rows(self) -> List<Text> {
   holds = @requests.map(request => {
     "{request.status} at {request.pickup}, frozen {request.is_frozen}, copy {request.book else -1}"
+      + ", due in {request.days_to_deadline}"
   })
 
   books = @books.map(book => "{book.status} at {book.at}, skipped {book.is_skipped}")
@@ -321,8 +334,9 @@ pub fn Model.rows(self) -> List<Text> {
 
 pub fn saved_rows() -> List<Text> {
   holds = test_db.rows("""
-    select format('%s at %s, frozen %s, copy %s', status, pickup_branch_id, is_frozen::text,
-      case when status in ('in_transit', 'ready') then copy_id - 1 else -1 end)
+    select format('%s at %s, frozen %s, copy %s, due in %s', status, pickup_branch_id,
+      is_frozen::text, case when status in ('in_transit', 'ready') then copy_id - 1 else -1 end,
+      coalesce(round(extract(epoch from collect_by - now()) / 86400), 0))
     from hold order by id
     """)
   copies = test_db.rows("""

@@ -42,7 +42,7 @@ const dune_copy = 2
 const dune = 2
 
 // How far Ann's hold on Emma has got when the race begins.
-type Start = waiting | in_transit | ready_for_four_days
+type Start = waiting | in_transit | ready_for_four_days | ready_at_closed_branch
 
 // Ann's card has room for one copy, and she also wants Dune. Bo is behind her for Emma.
 fn steps_to(start: Start) -> List<Step> {
@@ -51,6 +51,11 @@ fn steps_to(start: Start) -> List<Step> {
     :waiting => []
     :in_transit => [:check_in(wanted, central)]
     :ready_for_four_days => [:check_in(wanted, north), :pass_four_days]
+    :ready_at_closed_branch => [
+      :check_in(wanted, north),
+      :change_pulling(north, false),
+      :pass_four_days,
+    ]
   }
 
   line + more
@@ -131,6 +136,14 @@ test "a step that moves or relies on an earmark, and any other, act as if they t
   (step, rival) = (each(shelf_steps), each(rivals + shelf_steps))
   (first, second) = each((step, rival), (rival, step))
   race(:waiting, :before_its_first_write, first, second)
+}
+
+test "closing or reopening a branch, and any step on a hold there, act as if they took turns" {
+  set_time_limit(5m)
+  start = each(Start.in_transit, :ready_for_four_days, :ready_at_closed_branch)
+  (step, rival) = (Step.change_pulling(north, start == :ready_at_closed_branch), each(rivals))
+  (first, second) = each((step, rival), (rival, step))
+  race(start, each(Pause.all), first, second)
 }
 
 // Here the first has locked a row, so the second may have to wait for it.
