@@ -10,7 +10,7 @@
 4. A local-only copy is never sent or lent anywhere but at its home branch.
 5. I'm given nothing while my hold is frozen or my card is at its cap.
 6. No other patron can see or change my holds.
-7. A copy that nobody collects goes back into circulation.
+7. I have seven whole days in which my branch is open to collect my copy, however often it closes. If I don't, it goes back into circulation.
 8. A token that has been replaced changes nothing, even in a request that had already begun.
 9. Every copy in transit shows on exactly one branch's late list once it's late, until it's scanned or reported lost.
 10. No new hold takes my card over its hold limit, however many I place at once.
@@ -34,6 +34,9 @@
 - A patron whose hold would get a copy may take it at any branch that can lend it, which fulfils the hold. So does borrowing any shelved copy that their waiting hold is eligible for. Borrowing any other copy leaves their hold as it is.
 - Loans have no due dates or borrowers here. A check-out only records that the copy has left.
 - A set-aside copy that turns up at another branch is sent back, and its week starts again when it arrives.
+- A branch is closed while it isn't pulling. A hold that's ready there keeps its `collect_by`, even once that's past. On reopening, it has as long left as at the closing, or seven days if its copy was set aside since.
+- A hold that was already due at the closing, but hadn't yet been expired, stays ready until the branch reopens.
+- A branch that was closed before closings were recorded counts as closed from that upgrade.
 - A shelved copy is available unless it's skipped or its branch isn't pulling. A skip lasts 72 hours from the latest one, or until the copy is checked in, lent or reported lost.
 - A title's waiting holds, earliest first, each earmark one available copy that they're eligible for: a local-only one at the pickup branch, or else another there, or else any. Ties go to the lower `copy_id`.
 - Earmarks follow from how things stand now. They don't count toward a cap, and patrons don't see them.

@@ -2,7 +2,7 @@
 
 An HTTP service on Postgres that gives each returned library copy to the earliest eligible hold, across several branches. Patrons place holds and choose where to pick up. Staff check a copy in, and are told to set it aside, send it to another branch or reshelve it.
 
-A hold is passed over, and keeps its place, while it's frozen, while its card is at its cap on assigned copies, or if the copy is local-only and the pickup is at another branch. A copy stays set aside for 7 days. Then its hold expires, and the copy goes on the branch's pull list, to be checked in for the next in line.
+A hold is passed over, and keeps its place, while it's frozen, while its card is at its cap on assigned copies, or if the copy is local-only and the pickup is at another branch. A copy stays set aside for 7 days, not counting any time that its branch is closed. Then its hold expires, and the copy goes on the branch's pull list, to be checked in for the next in line.
 
 Each waiting hold earmarks one shelved copy, from its pickup branch if it can. Staff fetch only those, and the spare copies can be lent to anyone. Earmarks aren't stored, but worked out whenever they're needed. NOTES.md has the smaller rules and the open questions.
 
@@ -53,7 +53,7 @@ The roles are `patron`, `desk` and `admin`, and each may do all that the one bef
 | `GET /branches/:id/late-transits?days=` | desk | Lists the copies in transit to the branch that were sent at least `days` times 24 hours ago (0 to 365, or 5 if left out), oldest first. Each has its `sent_at`, `sent_from_branch_id` and any `hold_id` |
 | `GET /copies?title_id=`, `GET /accounts` | desk | Lists them |
 | `POST /branches`, `POST /titles` | admin | Adds one, from its `name` |
-| `PATCH /branches/:id` | admin | Sets `is_pulling`. While that's false, the branch's copies aren't earmarked |
+| `PATCH /branches/:id` | admin | Sets `is_pulling`. While that's false, the branch is closed: its copies aren't earmarked, and its ready holds don't expire. Reopening moves their `collect_by` |
 | `POST /copies` | admin | Adds one, from `barcode`, `title_id`, `home_branch_id` and, optionally, `is_local_only` |
 | `POST /accounts` | admin | Adds one, from `name` and `role` |
 | `POST /accounts/:id/token` | admin | Issues a `token`, which ends the last one that was issued. Account 1 gets none, but 409 `uses_admin_token` |
@@ -69,7 +69,7 @@ The proofs cover what's decided, going by the holds and copies that were found. 
 **Proved,** of the line (src/queue.stet and the end of src/holds.stet):
 - The earliest eligible hold gets the copy, and nobody gets it only if no hold is eligible. A frozen hold or a card at its cap is never chosen.
 - A copy goes to its hold's pickup branch, or home if it has no hold. It's sent only if it isn't there yet. A local-only copy that has no hold yet goes home, whoever is waiting.
-- A check-in makes a hold ready just when it's at the pickup branch. The patron then has 7 days, and scanning the copy there again doesn't add to them.
+- A check-in makes a hold ready just when it's at the pickup branch. Its deadline is then 7 days away, and scanning the copy there again doesn't move that. Stopping those days while the branch is closed is only tested.
 - A hold keeps its place, card, title and pickup branch when it's filled, collected or canceled, or goes back in line because its copy is lost. It's left with a deadline only if it's ready. Expiring a hold and changing its pickup branch aren't proved.
 
 **Proved,** of a title's earmarks (src/earmarks.stet):
@@ -90,7 +90,7 @@ The proofs cover what's decided, going by the holds and copies that were found. 
 - The one exception is a loan from the shelf, which may pass eligible holds if each of them has earmarked another copy. The database works out those earmarks for itself. If the loan collects a hold, it looks only at the holds ahead of that one, so only the server protects a later hold's earmark.
 - A hold has one copy and a copy one hold. That copy is set aside at the hold's pickup branch if the hold is ready, and otherwise on its way there.
 - A local-only copy is never recorded anywhere but at home, or assigned to a hold that's picked up elsewhere.
-- A hold starts by waiting, keeps its place, isn't deleted while it's open, and stays ended. It gives its copy back only if that's lost, is collected only if that's lent, and expires only if it was ready.
+- A hold starts by waiting, keeps its place, isn't deleted while it's open, and stays ended. It gives its copy back only if that's lost, is collected only if that's lent, and expires only if it was ready and its branch is open.
 - No new hold takes a card over its hold limit, even in an import.
 - Account 1 has no stored token.
 
@@ -101,8 +101,9 @@ A check sees only what's written, so a check-in writes its copy even if nothing 
 - Check-ins, check-outs, losses, cancellations, freezes, changes of pickup, lowered caps and expiry are forced to overlap in pairs, and have to act as if they took turns. Check-ins are also raced in a simulation and across two real servers, and crashed partway through.
 - A change of pickup in transit is also overlapped with each of those steps while one of the two is half saved. It's raced against its copy's arrival in a simulation and across two real servers.
 - Loans of spare copies, skips and closings of a branch are forced to overlap with each of those steps, and with each other. Walk-ins also race for a title's copies across two real servers.
+- Closing and reopening a branch are forced to overlap with each of those steps on a hold there. Generated spells of opening and closing have to leave each patron just seven open days.
 - One card's holds are raced to its hold limit, in forced overlaps and across two real servers.
-- The upgrade is run on rows from before hold limits and late lists, including a token that was issued to account 1, and on rows from before earmarks.
+- The upgrade is run on rows from before hold limits and late lists, including a token that was issued to account 1, on rows from before earmarks, and on a branch that was already closed.
 - Each route that writes is sent with a token that's replaced partway through.
 - A patron's replies are compared with and without another's waiting hold, apart from placing a hold, which is compared for two titles that the other might want.
 - Each of the database's checks above is sent a write that it has to refuse.

@@ -1,6 +1,7 @@
 #!/usr/bin/env python3
 """A city's library: 100,000 titles, 400,000 copies, 100,000 cards and 150,000 waiting holds."""
 import time
+from datetime import datetime
 
 from service import call, servers, sql
 
@@ -63,6 +64,25 @@ with servers(1):
     assert call("POST", "/check-ins", {"barcode": "copy 2", "branch_id": 3})["hold"]["id"] == 150001
     assert timed("PATCH", "/holds/150001", {"pickup_branch_id": 4})["status"] == "in_transit"
     assert call("GET", "/branches/4/late-transits?days=0")["items"][0]["hold_id"] == 150001
+
+    # A branch with 10,000 ready holds is closed for three days.
+    sql("""
+        insert into copy (barcode, title_id, home_branch_id, is_local_only, status, branch_id)
+          select 'ready ' || n, n, 5, false, 'set_aside', 5 from generate_series(2, 10001) n;
+        insert into hold (card_id, title_id, pickup_branch_id)
+          select n, n, 5 from generate_series(2, 10001) n
+        """)
+    sql("""
+        update hold set status = 'ready', copy_id = copy.id, collect_by = now() + interval '1 day'
+          from copy where barcode = 'ready ' || hold.title_id and hold.id > 150001
+        """)
+    sql("analyze copy, hold")
+    timed("PATCH", "/branches/5", {"is_pulling": False})
+    sql("update branch set closed_at = closed_at - interval '3 days' where id = 5")
+    timed("PATCH", "/branches/5", {"is_pulling": True})
+    for hold in [150002, 160001]:
+        collect_by = datetime.fromisoformat(call("GET", f"/holds/{hold}")["collect_by"].replace("Z", "+00:00"))
+        assert round((collect_by.timestamp() - time.time()) / 86400) == 4
 
     # 100,000 copies that were all sent at the same moment.
     sql("""

@@ -229,7 +229,7 @@ pub fn visible_holds(user: MaybeStaff<Bearer>) -> sql.Rows<Holds> {
 
 // These two have no caller, so package.stet lets only expiry.stet use them.
 pub fn pickup_deadlines() -> jobs_sql.Times<Holds, auth.MemberMarker> {
-  jobs_sql.times(Holds.whole(), "collect_by", key: "id")
+  jobs_sql.times(Holds.whole(), "expires_at", key: "id")
 }
 
 pub fn holds_to_expire(card: auth.Owner) -> sql.Writable<Holds> { Holds.writable(card) }

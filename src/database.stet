@@ -221,6 +221,23 @@ pub Migrations is db.Schema {
     ),
     db.step("lend_spare_copies", lend_spare_copies),
     db.step("verify_expiries", verify_expiries),
+    db.step("add_expires_at", add_expires_at),
+    db.step(
+      "fill_expires_at",
+      """
+        update hold set expires_at = collect_by
+        where id in (select id from hold where collect_by is not null and expires_at is null limit 1000)
+        """,
+    ).repeat_until_done(),
+    db.step(
+      "index_expiries",
+      """
+        create index concurrently if not exists hold_by_expiry on hold (expires_at, id)
+          where expires_at is not null
+        """,
+    ),
+    db.step("drop_deadline_index", "drop index concurrently if exists hold_by_deadline"),
+    db.step("record_closings", record_closings),
   ]
 }
 
@@ -441,4 +458,45 @@ const verify_expiries: Sql = """
 
   create constraint trigger verify_expiry after update on hold initially deferred
     for each row when (new.status = 'expired') execute function verify_expiry()
+  """
+
+// The expiry job goes by `expires_at`, so that it can put off a hold at a closed branch and leave
+// its `collect_by` alone. Any write of `collect_by` sets it again.
+const add_expires_at: Sql = """
+  alter table hold add column expires_at timestamptz;
+
+  create function schedule_expiry() returns trigger language plpgsql as $$
+  begin
+    new.expires_at := new.collect_by;
+    return new;
+  end $$;
+
+  create trigger schedule_expiry before update of collect_by on hold
+    for each row execute function schedule_expiry()
+  """
+
+// A branch has a `closed_at` just while it isn't pulling, and reopening it moves its deadlines,
+// whoever writes it. So no hold that the expiry job has put off can be forgotten.
+//
+// A copy that was set aside after the closing has over a week from then, so `least` gives it just
+// seven days. They're added in UTC, where every day has 24 hours.
+const record_closings: Sql = """
+  alter table branch add column closed_at timestamptz;
+
+  create function time_closing() returns trigger language plpgsql set timezone = 'UTC' as $$
+  begin
+    if new.is_pulling then
+      update hold set collect_by = now() + least(collect_by - new.closed_at, interval '7 days')
+      where pickup_branch_id = new.id and status = 'ready';
+      new.closed_at := null;
+    else
+      new.closed_at := coalesce(new.closed_at, now());
+    end if;
+    return new;
+  end $$;
+
+  create trigger time_closing before insert or update on branch for each row
+    when (not new.is_pulling or new.closed_at is not null) execute function time_closing();
+
+  update branch set closed_at = now() where not is_pulling
   """
