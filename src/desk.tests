@@ -237,6 +237,51 @@ test "a check-out needs staff and a card, and lends a local-only copy only at ho
   })
 }
 
+// ## A loan that doesn't collect the borrower's hold
+
+test "a patron who borrows another copy gives up the one that's set aside for them" {
+  with_library(dee => {
+    for barcode in ["E1", "E2", "E3"] { make_copy(barcode, emma, central) }
+    (ann, bob) = (make_patron("ann", cap: 3), make_patron("bob", cap: 3))
+    anns = ann.place(emma, central)
+    expect dee.check_in("E1", central) == "set_aside at Central for hold {anns}"
+    bobs = bob.place(emma, central)
+    expect dee.all_pulls() == "Central: E2 for hold {bobs}"
+    expect refusal(dee.check_out("E2", central, ann.id)) == "409 held_for_another"
+    expect ann.status_of(anns) == "ready"
+
+    loan = dee.check_out("E3", central, ann.id)
+    canceled = ann.client.get("/holds/{anns}")
+    expect canceled.text_at("status") == "canceled" and not canceled.contains("collect_by")
+    expect loan.body == `{"canceled_hold":` + canceled.body + `}`
+    expect dee.client.get("/branches/{central}/pull-list").text_at("items.0.status") == "set_aside"
+
+    collection = dee.check_out("E1", central, bob.id)
+    expect collection.int_at("hold.id") == bobs and collection.text_at("hold.status") == "collected"
+    expect not collection.contains("canceled_hold")
+  })
+}
+
+test "a loan cancels the borrower's hold on that title, and no other, if it can't collect it" {
+  reason = each("frozen", "at its cap", "local-only", "in transit")
+  with_library(dee => {
+    make_copy("E1", emma, central, is_local_only: reason == "local-only")
+    ann = make_patron("ann", cap: if reason == "at its cap" { 0 } else { 3 })
+    (on_emma, on_dune) = (ann.place(emma, north), ann.place(make_title("Dune"), north))
+    ann.set_frozen(on_emma, reason == "frozen")
+    if reason == "in transit" {
+      make_copy("E2", emma, south)
+      expect dee.check_in("E2", south) == "send to North for hold {on_emma}"
+    }
+
+    loan = dee.check_out("E1", central, ann.id)
+    expect ann.status_of(on_emma) == "canceled" and ann.status_of(on_dune) == "waiting"
+    expect loan.body == `{"canceled_hold":` + ann.client.get("/holds/{on_emma}").body + `}`
+    expect loan.json_at("canceled_hold.is_frozen") == "false"
+    if reason == "in transit" { expect dee.check_in("E2", north) == "send to South" }
+  })
+}
+
 // ## Losing a copy
 
 test "a hold whose copy is lost keeps its place, and a copy that turns up serves again" {
