@@ -9,7 +9,7 @@ import server/http { Staff }
 import server/row
 import server/row_ids { Id }
 import server/verbs { Verbs }
-import ./access { Bearer, Branches, Desk }
+import ./access { Bearer, Branches, Desk, Titles }
 import ./catalog { Barcode, CopyStatus, Item }
 import ./holds { Hold, HoldStatus }
 import ./queue { Action, Candidate }
@@ -97,8 +97,9 @@ table status_after(action: Action) -> CopyStatus {
 
 data CheckOut is Json { barcode: Barcode, branch_id: Id<Branches>, card_id: Int }
 
-// The hold that the loan fulfilled, if any.
-data Loan is Json { hold: Hold? }
+// The borrower's hold on the title, if they had an open one. The loan either fulfilled it, or
+// canceled it.
+data Loan is Json { hold: Hold?, canceled_hold: Hold? = none }
 
 fn check_out(desk: Desk, edit tx: Tx, scan: CheckOut) -> Loan {
   claim before hold_for_loan(_, _, item, card_id) {
@@ -134,6 +135,22 @@ fn check_out(desk: Desk, edit tx: Tx, scan: CheckOut) -> Loan {
         }
     }
   }
+
+  // A loan that collects no hold cancels the one that the borrower has open on the title.
+  claim if succeeds and result.hold is none {
+    any hold_for_loan(_, _, item, _) returned _ {
+      any open_hold(_, _, card_id, title_id) returned found {
+        card_id == scan.card_id and title_id == item.title_id and match found {
+          some(hold) => result.canceled_hold is some(canceled)
+            and holds.is_same_request(canceled, hold)
+            and canceled.status == :canceled
+          none => result.canceled_hold is none
+        }
+      }
+    }
+  }
+
+  claim if succeeds { result.hold is none or result.canceled_hold is none }
 
   staff = desk.staff
   item = find_copy(edit tx, staff, scan.barcode)
@@ -258,6 +275,14 @@ fn assigned_hold(edit tx: Tx, staff: Staff<Bearer>, item: Item) -> Hold? {
   tx.one<Hold>("""
     select * from {access.holds_for_staff(staff)}
     where copy_id = {item.id} and status in ('in_transit', 'ready')
+    """)
+}
+
+fn open_hold(edit tx: Tx, staff: Staff<Bearer>, card_id: Int, title_id: Id<Titles>) -> Hold? {
+  tx.one<Hold>("""
+    select * from {access.holds_for_staff(staff)}
+    where card_id = {card_id} and title_id = {title_id}
+      and status in ('waiting', 'in_transit', 'ready')
     """)
 }
 

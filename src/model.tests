@@ -162,24 +162,31 @@ fn Model.check_in(edit self, book: Int, here: Int) -> Text {
   "set_aside at {name} for hold {at + 1}"
 }
 
-fn Model.check_out(edit self, book: Int, here: Int, who: Int) -> Int {
-  if @books[book].status == "on_loan" { return 409 }
-  if @books[book].is_local and here != @books[book].home { return 409 }
+fn Model.check_out(edit self, book: Int, here: Int, who: Int) -> Text {
+  if @books[book].status == "on_loan" { return "409" }
+  if @books[book].is_local and here != @books[book].home { return "409" }
   var due = @entitled(book)
   if due is some(first) and @requests[first].who != who and @books[book].status == "shelved" {
-    if @earmarks(scanned: book).get(book) is some(at) and @requests[at].who != who { return 409 }
+    if @earmarks(scanned: book).get(book) is some(at) and @requests[at].who != who { return "409" }
     due = @requests.find_where(request => request.who == who and @could_have(request, book))
   }
 
+  var answer = "200"
   if due is some(at) {
-    if @requests[at].who != who { return 409 }
+    if @requests[at].who != who { return "409" }
     @requests[at].end("collected")
+    answer.add(", hold {at + 1} collected")
+  }
+
+  if @open_request(who, @books[book].title) is some(at) {
+    @requests[at].end("canceled")
+    answer.add(", canceled_hold {at + 1} canceled")
   }
 
   @books[book].status = "on_loan"
   @books[book].at = here
   @books[book].is_skipped = false
-  200
+  answer
 }
 
 // Takes the step, and returns what the server should answer.
@@ -226,7 +233,7 @@ pub fn Model.apply(edit self, step: Step) -> Text {
       }
     }
     :check_in(book, here) => return @check_in(book, here)
-    :check_out(book, here, who) => return "{@check_out(book, here, who)}"
+    :check_out(book, here, who) => return @check_out(book, here, who)
     :lose(book) => {
       @books[book].status = "lost"
       @books[book].is_skipped = false
@@ -291,7 +298,16 @@ pub fn Model.send(self, step: Step, people: People) -> Text {
       return "200"
     }
     :check_in(book, here) => return dee.check_in("{book}", here)
-    :check_out(book, here, who) => dee.check_out("{book}", here, patrons[who].id)
+    :check_out(book, here, who) => {
+      loan = dee.check_out("{book}", here, patrons[who].id)
+      var answer = "{loan.status()}"
+      for field in ["hold", "canceled_hold"] {
+        if not loan.contains("\"{field}\":") { continue }
+        answer.add(", {field} {loan.int_at("{field}.id")} {loan.text_at("{field}.status")}")
+      }
+
+      return answer
+    }
     :lose(book) => dee.report_loss("{book}")
     :skip(book) => dee.skip("{book}")
     :change_pulling(branch, is_pulling) => set_pulling(branch, is_pulling)
@@ -440,7 +456,18 @@ test "the server agrees with the model on each change of pickup in transit" {
 fn Model.take_loan(edit self, book: WhichCopy, who: Who, people: People) {
   before = copy self
   @take_step(:check_out(book, @books[book].at, who), people)
-  if @books[book].status == before.books[book].status or before.holder(book) is not none { return }
+  if @books[book].status == before.books[book].status {
+    expect saved_rows() == before.rows()
+    return
+  }
+
+  // The borrower ties up no other copy of the title, now or later.
+  for status in ["waiting", "in_transit", "ready"] {
+    query = "title_id={@books[book].title}&status={status}"
+    expect people.patrons[who].client.get("/holds?{query}").int_at("items.size") == 0
+  }
+
+  if before.holder(book) is not none { return }
   for at, request in before.requests {
     if not before.could_have(request, book) { continue }
     if request.who == who { break }

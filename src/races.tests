@@ -138,6 +138,14 @@ test "a step that moves or relies on an earmark, and any other, act as if they t
   race(:waiting, :before_its_first_write, first, second)
 }
 
+// The loan collects her hold if that's waiting, and cancels it once it has the other copy.
+test "a loan of another copy to the patron, and any other step, act as if they took turns" {
+  set_time_limit(5m)
+  (loan, rival) = (Step.check_out(spare, central, ann), each(rivals))
+  (first, second) = each((loan, rival), (rival, loan))
+  race(each(Start.waiting, :in_transit, :ready_for_four_days), each(Pause.all), first, second)
+}
+
 test "closing or reopening a branch, and any step on a hold there, act as if they took turns" {
   set_time_limit(5m)
   start = each(Start.in_transit, :ready_for_four_days, :ready_at_closed_branch)
