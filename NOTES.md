@@ -20,18 +20,19 @@
 14. Changing my pickup branch never costs me my place in line.
 15. A copy is only set aside for me at my current pickup branch, even if it's scanned just as I change that.
 16. A refused change leaves my hold and its copy as they were.
+17. A loan leaves me no open hold on that title, even if another desk is filling it just then. A refused loan changes nothing.
 
 ## Other rules
 - A card has at most one open hold on a title. A hold that's placed again goes to the back of the line.
 - A hold's `placed_at` is when it got its place, so a title's line is in order of those times.
-- Only its patron changes or cancels a hold. It can be frozen or unfrozen only while it's waiting, and given another pickup branch while it's waiting or in transit.
+- Only its patron changes or cancels a hold, unless a loan to them ends it. It can be frozen or unfrozen only while it's waiting, and given another pickup branch while it's waiting or in transit.
 - A hold in transit takes its copy with it to the new pickup branch, whatever its card's cap and whoever else is waiting. It stays in transit until the copy is checked in there, even if that branch sent it.
 - A local-only copy can't follow its hold (rule 4), so that change gets 409 `local_only`, and the hold keeps its copy. `not_waiting` comes before `unknown_branch`, and that before `local_only`.
 - A hold is accepted even if no copy can serve its pickup branch yet.
 - A patron may make 300 changes to holds in 10 minutes on each server, and then gets 429. Ended holds are kept.
 - Once a copy is assigned, it stays with that hold, even if an earlier hold is unfrozen or the card's cap is lowered. If it's checked in at the wrong branch, it's sent on.
 - Desk staff aren't tied to a branch. Each scan says where it's made.
-- A patron whose hold would get a copy may take it at any branch that can lend it, which fulfils the hold. So does borrowing any shelved copy that their waiting hold is eligible for. Borrowing any other copy leaves their hold as it is.
+- A patron whose hold would get a copy may take it at any branch that can lend it, which fulfils the hold. So does borrowing any shelved copy that their waiting hold is eligible for. Borrowing any other copy of the title cancels their hold, even if it's frozen. Whether they may borrow it is decided before that.
 - Loans have no due dates or borrowers here. A check-out only records that the copy has left.
 - A set-aside copy that turns up at another branch is sent back, and its week starts again when it arrives.
 - A branch is closed while it isn't pulling. A hold that's ready there keeps its `collect_by`, even once that's past. On reopening, it has as long left as at the closing, or seven days if its copy was set aside since.

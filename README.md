@@ -45,7 +45,7 @@ The roles are `patron`, `desk` and `admin`, and each may do all that the one bef
 | `PATCH /holds/:id` | patron | Sets `is_frozen` or `pickup_branch_id` on your waiting hold. One that's in transit takes just a `pickup_branch_id`, and its copy then goes there, or you get 409 `local_only` if that can't leave its home. Any other change gets 409 `not_waiting` |
 | `DELETE /holds/:id` | patron | Cancels your hold |
 | `POST /check-ins` | desk | Takes `barcode` and `branch_id`. Answers with an `action` (`set_aside`, `send` or `reshelve`), the `branch_id` where the copy ends up, and its `hold` if it has one |
-| `POST /check-outs` | desk | Lends a copy, from `barcode`, `branch_id` and `card_id`, unless it's due to someone else. A shelved copy is also lent if it isn't earmarked for another card's hold. Answers with the `hold` that was collected, if any |
+| `POST /check-outs` | desk | Lends a copy, from `barcode`, `branch_id` and `card_id`, unless it's due to someone else. A shelved copy is also lent if it isn't earmarked for another card's hold. Answers with the `hold` that was collected, if any. Any other open hold that the borrower has on the title is canceled, and shown as `canceled_hold` |
 | `POST /losses` | desk | Marks the copy with this `barcode` as lost until it's next scanned. Its hold goes back to its place in line |
 | `POST /skips` | desk | Keeps the shelved copy with this `barcode` from being earmarked for 72 hours, or until it's checked in, lent or lost. Any other copy gets 409 `not_shelved` |
 | `GET /branches/:id/pull-list` | desk | Lists the copies to fetch and check in: shelved ones that are earmarked for a hold that its card has room for, each with that `hold_id`, and set-aside ones whose hold has ended |
@@ -81,7 +81,8 @@ The proofs cover what's decided, going by the holds and copies that were found. 
 - A copy isn't lent if it's already on loan, or if it's local-only and away from home.
 - Nobody borrows a copy that's due to another card, which means that a check-in would give it to that card's hold. The one exception is a spare copy: one that's shelved and, counting it as available, isn't earmarked for another card. Earmarks don't stop whoever is first in line for the copy.
 - The lending rule refuses a loan only for one of those three reasons, and the one that it gives is true. That every other valid check-out succeeds is only tested.
-- A check-out shows a hold only if it's the borrower's, and shows it as collected, with that copy.
+- A check-out shows a `hold` only if it's the borrower's, and shows it as collected, with that copy.
+- A check-out that collects no hold looks for the borrower's open hold on that title. It shows a `canceled_hold` just if it found one, and shows that one as canceled. That no open hold is left in the database is only tested.
 
 **Proved,** of every route (src/main.stet): nothing is written until the caller's token has been checked again. That the check refuses a replaced token is only tested.
 
@@ -102,6 +103,7 @@ A check sees only what's written, so a check-in writes its copy even if nothing 
 - A change of pickup in transit is also overlapped with each of those steps while one of the two is half saved. It's raced against its copy's arrival in a simulation and across two real servers.
 - Loans of spare copies, skips and closings of a branch are forced to overlap with each of those steps, and with each other. Walk-ins also race for a title's copies across two real servers.
 - Closing and reopening a branch are forced to overlap with each of those steps on a hold there. Generated spells of opening and closing have to leave each patron just seven open days.
+- A loan of another copy to a patron is forced to overlap with each of those steps on their hold. It's raced against the check-in that fills that hold across two real servers.
 - One card's holds are raced to its hold limit, in forced overlaps and across two real servers.
 - The upgrade is run on rows from before hold limits and late lists, including a token that was issued to account 1, on rows from before earmarks, and on a branch that was already closed.
 - Each route that writes is sent with a token that's replaced partway through.

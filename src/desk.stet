@@ -168,10 +168,23 @@ fn check_out(desk: Desk, edit tx: Tx, scan: CheckOut) -> Loan {
   lent = Item { ..item, status: :on_loan, branch_id: scan.branch_id }
   tx.save(access.copies_for_staff(staff), item, lent)
 
-  hold = found else return Loan { hold: none }
+  hold = found else return Loan {
+    hold: none,
+    canceled_hold: cancel_open_hold(edit tx, staff, scan.card_id, item),
+  }
+
   collected = Hold { ..hold.ended(:collected), copy_id: item.id }
   tx.save(access.holds_for_staff(staff), hold, collected)
   Loan { hold: collected }
+}
+
+// A patron who has borrowed a title needs no other copy of it. One that was assigned to them goes
+// to the next in line when it's next checked in.
+fn cancel_open_hold(edit tx: Tx, staff: Staff<Bearer>, card_id: Int, lent: Item) -> Hold? {
+  hold = try open_hold(edit tx, staff, card_id, lent.title_id)
+  canceled = hold.ended(:canceled)
+  tx.save(access.holds_for_staff(staff), hold, canceled)
+  canceled
 }
 
 // Whether the title's earmarks were worked out, counting this copy as available, and none of them

@@ -188,8 +188,10 @@ test "a spare copy doesn't collect a hold that isn't eligible for it" {
     hold = bob.place(emma, if reason == "local-only" { north } else { central })
     bob.set_frozen(hold, reason == "frozen")
     expect refusal(dee.check_out("L2", north, bob.id)) == "409 local_only"
-    expect dee.check_out("L2", central, bob.id).body == `{}`
     expect bob.status_of(hold) == "waiting"
+    loan = dee.check_out("L2", central, bob.id)
+    expect loan.body == `{"canceled_hold":` + bob.client.get("/holds/{hold}").body + `}`
+    expect bob.status_of(hold) == "canceled"
   })
 }
 

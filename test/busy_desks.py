@@ -125,6 +125,29 @@ def race_pickups_with_arrivals(count):
     print(f"{sum(moved.result() for _, moved, _ in races)} of {count} pickups moved in time")
 
 
+def race_loans_with_fillings(count):
+    """Each patron borrows a title on one server, as the other scans a second copy for their hold."""
+    scans = []
+    for n in range(count):
+        title = call("POST", "/titles", {"name": "Persuasion"})["id"]
+        hold = call("POST", "/holds", {"title_id": title, "pickup_branch_id": 1}, add_patron(n))
+        lent, other = f"{title}-lent", f"{title}-other"
+        for barcode in [lent, other]:
+            call("POST", "/copies", {"barcode": barcode, "title_id": title, "home_branch_id": 1})
+        scans.append(("/check-outs", {"barcode": lent, "branch_id": 1, "card_id": hold["card_id"]}))
+        scans.append(("/check-ins", {"barcode": other, "branch_id": 1}))
+
+    replies = together(scans)
+    for loan, slip in zip(replies[0::2], replies[1::2]):
+        [(field, hold)] = loan.items()
+        assert (field, hold["status"], slip["action"]) in [
+            ("hold", "collected", "reshelve"),
+            ("canceled_hold", "canceled", "set_aside"),
+        ]
+        assert call("GET", f"/holds?card_id={hold['card_id']}")["items"] == [hold]
+    print(f"{sum('canceled_hold' in reply for reply in replies)} of {count} holds were filled first")
+
+
 with servers(2):
     branches = [call("POST", "/branches", {"name": f"branch {n}"})["id"] for n in range(BRANCHES)]
     titles = [call("POST", "/titles", {"name": f"title {n}"})["id"] for n in range(TITLES)]
@@ -167,3 +190,4 @@ with servers(2):
     race_for_spare_copies(5, holds=2)
     race_for_spare_copies(80, holds=20)
     race_pickups_with_arrivals(100)
+    race_loans_with_fillings(100)
