@@ -1,5 +1,5 @@
 import tasks
-import server/scenarios { anonymous, kill, start, wait }
+import server/scenarios { TestClient, anonymous, kill, start, wait }
 import server/test_db
 import ./access { Role }
 import ./overlap
@@ -62,6 +62,22 @@ test "the first administrator is issued no token, and is shut out by changing AD
     expect admin().get("/accounts").status() == 401
     expect with_token("successor", "the successor's admin token").get("/accounts").status() == 200
     expect ada.client.get("/accounts").status() == 200
+  })
+}
+
+// Takes README.md's steps to shut out whoever had ADMIN_TOKEN, and returns the new administrator.
+fn shut_out_last_admin() -> TestClient {
+  kill()
+  start(["ADMIN_TOKEN=the successor's admin token"])
+  with_token("successor", "the successor's admin token")
+}
+
+test "README.md's steps shut out someone who had ADMIN_TOKEN and added an administrator" {
+  with_server(() => {
+    accomplice = add_person("mal", :admin)
+    successor = shut_out_last_admin()
+    for client in [admin(), accomplice.client] { expect client.get("/accounts").status() == 401 }
+    expect successor.get("/accounts").status() == 200
   })
 }
 
