@@ -81,6 +81,32 @@ test "README.md's steps shut out someone who had ADMIN_TOKEN and added an admini
   })
 }
 
+// The ways in which an administrator can get another token. Accounts 2 to 4 are other people's.
+type HonestAccount = Int where 2 <= it <= 4
+type Foothold = add_account(Role) | take_over(HonestAccount)
+type Footholds = List<Foothold> where it.size <= 6
+
+test "README.md's steps end every token that someone got by having ADMIN_TOKEN" (
+  footholds: Footholds,
+) {
+  set_time_limit(5m)
+  with_server(() => {
+    for role in Role.all { _ = add_person("honest", role) }
+    var stolen: List<TestClient> = [admin()]
+    for at, foothold in footholds {
+      stolen.push(match foothold {
+        :add_account(role) => add_person("mal {at}", role).client
+        :take_over(id) => {
+          with_token("mal {at}", admin().post("/accounts/{id}/token", "").text_at("token"))
+        }
+      })
+    }
+
+    _ = shut_out_last_admin()
+    for client in stolen { expect client.get("/branches").status() == 401 }
+  })
+}
+
 // Each account's token is its id, 64 times over.
 const issued_tokens: Sql = """
   insert into account (name, role) values ('ada', 'admin'), ('dee', 'desk');
