@@ -13,7 +13,7 @@ It needs Postgres 14 or later. Build it with `stet build`, and then:
     export ADMIN_TOKEN=$(openssl rand -hex 16)
     kit/bin/with-database tmp/main
 
-That serves http://127.0.0.1:8080 on a development database. To use your own, set `DATABASE_URL` and run `tmp/main` by itself. It makes its tables, and several servers can share them. `HOST` and `PORT` say where it listens, and `HOSTS` lists the names that it answers to. Only `ADMIN_TOKEN` signs in the first administrator, account 1, so changing it on every server shuts out whoever had it.
+That serves http://127.0.0.1:8080 on a development database. To use your own, set `DATABASE_URL` and run `tmp/main` by itself. It makes its tables, and several servers can share them. `HOST` and `PORT` say where it listens, and `HOSTS` lists the names that it answers to. Only `ADMIN_TOKEN` signs in the first administrator, account 1.
 
 In another shell with the same `ADMIN_TOKEN`:
 
@@ -31,6 +31,18 @@ In another shell with the same `ADMIN_TOKEN`:
     as $ADMIN_TOKEN /check-ins --json '{"barcode": "E1", "branch_id": 1}'   # "action":"send"
     as $ADMIN_TOKEN /check-ins --json '{"barcode": "E1", "branch_id": 2}'   # "action":"set_aside"
     as $ADMIN_TOKEN /check-outs --json '{"barcode": "E1", "branch_id": 2, "card_id": 2}'
+
+### Shutting out someone who had `ADMIN_TOKEN`
+
+Changing it isn't enough, since tokens that were issued go on working. Its holder may have added accounts of any role, or issued a token for anyone's. So replace them all:
+
+1. Stop every server.
+2. Start one with a new `ADMIN_TOKEN`, at an address that only you can reach. Otherwise they could issue new tokens as fast as you replace the old.
+3. Read every page of `GET /accounts`, and send `POST /accounts/:id/token` for each account but 1, whatever its role.
+4. Give the new tokens only to people whom you know, and whose accounts should have those roles. Throw the rest away, and nobody can sign in to those accounts.
+5. Start the other servers with the new `ADMIN_TOKEN`, and let callers in again.
+
+That undoes nothing else that they did.
 
 ## Routes
 
@@ -106,6 +118,7 @@ A check sees only what's written, so a check-in writes its copy even if nothing 
 - A loan of another copy to a patron is forced to overlap with each of those steps on their hold. It's raced against the check-in that fills that hold across two real servers.
 - One card's holds are raced to its hold limit, in forced overlaps and across two real servers.
 - The upgrade is run on rows from before hold limits and late lists, including a token that was issued to account 1, on rows from before earmarks, and on a branch that was already closed.
+- The steps to shut out someone who had `ADMIN_TOKEN` are taken after generated ways of keeping a token, and have to end each one.
 - Each route that writes is sent with a token that's replaced partway through.
 - A patron's replies are compared with and without another's waiting hold, apart from placing a hold, which is compared for two titles that the other might want.
 - Each of the database's checks above is sent a write that it has to refuse.

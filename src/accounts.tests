@@ -69,7 +69,20 @@ test "the first administrator is issued no token, and is shut out by changing AD
 fn shut_out_last_admin() -> TestClient {
   kill()
   start(["ADMIN_TOKEN=the successor's admin token"])
-  with_token("successor", "the successor's admin token")
+  successor = with_token("successor", "the successor's admin token")
+  var after = ""
+  loop {
+    page = successor.get("/accounts?limit=3&after={after}")
+    for at in 0..page.int_at("items.size") {
+      id = page.int_at("items.{at}.id")
+      if id != 1 {
+        expect successor.post("/accounts/{id}/token", "").status() == 201
+      }
+    }
+
+    if not page.contains(`"next"`) { return successor }
+    after = page.text_at("next")
+  }
 }
 
 test "README.md's steps shut out someone who had ADMIN_TOKEN and added an administrator" {

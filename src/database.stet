@@ -173,7 +173,7 @@ pub Migrations is db.Schema {
           execute function verify_free_copy()
         """,
     ),
-    // Only ADMIN_TOKEN signs in account 1, so changing that setting shuts out whoever had it.
+    // Only ADMIN_TOKEN signs in account 1, so changing that setting ends the last way into it.
     db.step(
       "end_first_admins_token",
       """
