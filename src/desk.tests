@@ -256,6 +256,7 @@ test "a patron who borrows another copy gives up the one that's set aside for th
     canceled = ann.client.get("/holds/{anns}")
     expect canceled.text_at("status") == "canceled" and not canceled.contains("collect_by")
     expect loan.body == `{"canceled_hold":` + canceled.body + `}`
+    expect dee.all_pulls() == "Central: E1"
     expect dee.client.get("/branches/{central}/pull-list").text_at("items.0.status") == "set_aside"
 
     collection = dee.check_out("E1", central, bob.id)

@@ -3,7 +3,7 @@ import server/scenarios { day, move_clock }
 import server/test_db
 import ./scene {
   central, emma, make_copy, make_patron, make_title, north, south, refusal, set_cap, with_library,
-  admin, make_emmas, set_pulling, with_upgraded_server,
+  Person, admin, make_emmas, set_pulling, with_upgraded_server,
 }
 
 with scenarios
@@ -147,6 +147,67 @@ test "a copy that's set aside for a hold that has ended is on the pull list unti
       == `[{"copy_id":1,"barcode":"E1","title_id":1,"title":"Emma","status":"set_aside"}]`
     expect dee.check_in("E1", north) == "send to Central"
     expect dee.pull_list(north) == [] and dee.pull_list(central) == []
+  })
+}
+
+// Leaves E1 shelved at Central, and E2 set aside at North for a hold that has ended. Returns Bob,
+// whose hold 2 is next, and is for North too.
+fn cancel_ahead_of_bob(dee: Person) -> Person {
+  make_copy("E1", emma, central)
+  make_copy("E2", emma, south)
+  (ann, bob) = (make_patron("ann", cap: 3), make_patron("bob", cap: 3))
+  _ = ann.place(emma, north)
+  expect dee.check_in("E2", north) == "set_aside at North for hold 1"
+  _ = bob.place(emma, north)
+  expect dee.all_pulls() == "Central: E1 for hold 2"
+  expect ann.client.delete("/holds/1").status() == 204
+  bob
+}
+
+test "no shelved copy is fetched for a hold that a set-aside one will fill" {
+  with_library(dee => {
+    _ = cancel_ahead_of_bob(dee)
+    expect dee.all_pulls() == "North: E2"
+    walk_in = make_patron("walk-in")
+    expect refusal(dee.check_out("E2", north, walk_in.id)) == "409 held_for_another"
+    expect dee.check_out("E1", central, walk_in.id).body == `{}`
+    expect dee.check_in("E2", north) == "set_aside at North for hold 2"
+  })
+}
+
+test "a set-aside copy isn't earmarked while its branch is closed" {
+  with_library(dee => {
+    _ = cancel_ahead_of_bob(dee)
+    expect set_pulling(north, false).status() == 200
+    expect dee.all_pulls() == "Central: E1 for hold 2; North: E2"
+    expect refusal(dee.check_out("E1", central, make_patron("walk-in").id))
+      == "409 held_for_another"
+  })
+}
+
+test "a hold prefers a copy at its own branch to a set-aside one, which wins a tie" {
+  with_library(dee => {
+    bob = cancel_ahead_of_bob(dee)
+    expect bob.move_pickup(2, central).status() == 200
+    expect dee.all_pulls() == "Central: E1 for hold 2; North: E2"
+    expect bob.move_pickup(2, south).status() == 200
+    expect dee.all_pulls() == "North: E2"
+  })
+}
+
+test "an earmark on a set-aside copy uses up its card's room" {
+  with_library(dee => {
+    (bob, dune) = (cancel_ahead_of_bob(dee), make_title("Dune"))
+    make_copy("D1", dune, central)
+    set_cap(bob, 1)
+    on_dune = bob.place(dune, central)
+    expect dee.all_pulls() == "North: E2"
+
+    // Central's list now has no Emma to look at, and learns of the earmark by counting.
+    expect dee.report_loss("E1").status() == 204
+    expect dee.all_pulls() == "North: E2"
+    set_cap(bob, 2)
+    expect dee.all_pulls() == "Central: D1 for hold {on_dune}; North: E2"
   })
 }
 
