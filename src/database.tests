@@ -217,6 +217,21 @@ test "a loan from the shelf can't pass a hold that has earmarked that copy, or w
   })
 }
 
+test "a loan from the shelf can pass a hold that has earmarked a set-aside copy" {
+  (pickup, has_ended, is_open) = (each(central, north, south), each(true, false), each(true, false))
+  with_library(dee => {
+    make_emmas(2)
+    ann = make_patron("ann")
+    _ = ann.place(emma, north)
+    expect dee.check_in("E2", north) == "set_aside at North for hold 1"
+    _ = make_patron("bo").place(emma, pickup)
+    if has_ended { expect ann.client.delete("/holds/1").status() == 204 }
+    expect set_pulling(north, is_open).status() == 200
+    expect lend(copy_id: 1, hold_id: none)
+      == if has_ended and is_open and pickup != central { "saved" } else { "free_copy_is_unwanted" }
+  })
+}
+
 test "a loan from the shelf has to leave a copy for every hold that it passes" {
   with_library(_ => {
     make_emmas(3)

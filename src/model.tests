@@ -103,17 +103,19 @@ fn Model.entitled(self, book: Int) -> Int? {
 fn Model.earmarks(self, scanned: Int? = none) -> Map<Int, Int> {
   var marks = Map<Int, Int>()
   for at, request in @requests {
-    var choices = List<(Bool, Bool, Int)>()
+    var choices = List<(Bool, Bool, Bool, Int)>()
     for number, book in @books {
-      is_available = book.status == "shelved" and not book.is_skipped and @is_pulling[book.at - 1]
+      is_left_over = book.status == "set_aside" and @holder(number) is none
+      is_on_shelf = book.status == "shelved" and not book.is_skipped
+      is_available = (is_left_over or is_on_shelf) and @is_pulling[book.at - 1]
       if (is_available or scanned == number)
           and not marks.has(number)
           and @could_have(request, number) {
-        choices.push((book.at != request.pickup, not book.is_local, number))
+        choices.push((book.at != request.pickup, not book.is_local, not is_left_over, number))
       }
     }
 
-    if choices.min() is some(best) { marks[best.2] = at }
+    if choices.min() is some(best) { marks[best.3] = at }
   }
 
   marks
@@ -124,7 +126,11 @@ fn Model.pull_list(self, branch: Int) -> List<Text> {
   var pulls = List<Text>()
   for number, book in @books {
     if book.at != branch { continue }
-    if book.status == "set_aside" and @holder(number) is none { pulls.push("{number}") }
+    if book.status == "set_aside" and @holder(number) is none {
+      pulls.push("{number}")
+      continue
+    }
+
     at = marks.get(number) else continue
     who = @requests[at].who
     ahead = marks.values().count(other => other < at and @requests[other].who == who)
@@ -478,24 +484,75 @@ fn Model.take_loan(edit self, book: WhichCopy, who: Who, people: People) {
 data Visit { who: Who, title: TitleId, pickup: BranchId, step: Step, loan: (WhichCopy, Who)? }
 type Visits = List<Visit> where it.size <= 12
 
+// Looks for a wasted trip, whatever the rule for earmarks says. No shelved copy need be fetched
+// from another branch for a hold, if the set-aside ones that it could have are enough for everyone.
+fn Model.check_trips(self, dee: Person) {
+  waiting = @requests.count(request => request.status == "waiting")
+  for at, request in @requests {
+    would_do = List.filled_by(@books.size, number => number).count(number => {
+      book = @books[number]
+      book.status == "set_aside"
+        and @holder(number) is none
+        and @is_pulling[book.at - 1]
+        and @could_have(request, number)
+    })
+
+    if would_do < waiting { continue }
+    for number, book in @books {
+      if book.at == request.pickup { continue }
+      expect not dee.pull_list(book.at).has("{number} for hold {at + 1}")
+    }
+  }
+}
+
+fn Model.take_visit(edit self, visit: Visit, people: People) {
+  @take_step(:place(visit.who, visit.title, visit.pickup), people)
+  @check_trips(people.dee)
+  @take_step(visit.step, people)
+  if visit.loan is some((book, who)) { @take_loan(book, who, people) }
+  expect saved_rows() == @rows()
+  for branch in 1..=3 { expect people.dee.pull_list(branch) == @pull_list(branch) }
+}
+
+fn mostly_one_title() -> Model {
+  Model {
+    caps: [1, 1, 2, 2],
+    books: [(1, 1, false), (1, 2, false), (1, 2, true), (1, 3, false), (2, 3, false)].map(
+      ((title, home, is_local)) => Book { title, home, is_local, at: home }
+    ),
+  }
+}
+
 // The rounds above check copies in, which soon leaves none on the shelves to earmark.
 test "the server agrees with the model while copies are on the shelves" (visits: Visits) {
   set_time_limit(5m)
   with_library(dee => {
-    var model = Model {
-      caps: [1, 1, 2, 2],
-      books: [(1, 1, false), (1, 2, false), (1, 2, true), (1, 3, false), (2, 3, false)].map(
-        ((title, home, is_local)) => Book { title, home, is_local, at: home }
-      ),
+    var model = mostly_one_title()
+    people = model.set_up(dee)
+    for visit in visits { model.take_visit(visit, people) }
+  })
+}
+
+data Leftover { book: WhichCopy, at: BranchId }
+type Leftovers = List<Leftover> where 1 <= it.size <= 3
+type FewVisits = List<Visit> where it.size <= 6
+
+// The visits above seldom leave a copy set aside for a hold that has ended.
+test "the server agrees with the model while copies are left set aside" (
+  leftovers: Leftovers,
+  visits: FewVisits,
+) {
+  set_time_limit(5m)
+  with_library(dee => {
+    var model = mostly_one_title()
+    people = model.set_up(dee)
+    for Leftover { book, at } in leftovers {
+      title = model.books[book].title
+      for step in [Step.place(0, title, at), :check_in(book, at), :cancel(0, title)] {
+        model.take_step(step, people)
+      }
     }
 
-    people = model.set_up(dee)
-    for visit in visits {
-      model.take_step(:place(visit.who, visit.title, visit.pickup), people)
-      model.take_step(visit.step, people)
-      if visit.loan is some((book, who)) { model.take_loan(book, who, people) }
-      expect saved_rows() == model.rows()
-      for branch in 1..=3 { expect dee.pull_list(branch) == model.pull_list(branch) }
-    }
+    for visit in visits { model.take_visit(visit, people) }
   })
 }

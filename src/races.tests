@@ -42,7 +42,12 @@ const dune_copy = 2
 const dune = 2
 
 // How far Ann's hold on Emma has got when the race begins.
-type Start = waiting | in_transit | ready_for_four_days | ready_at_closed_branch
+type Start =
+  | waiting
+  | in_transit
+  | ready_for_four_days
+  | ready_at_closed_branch
+  | canceled_when_ready
 
 // Ann's card has room for one copy, and she also wants Dune. Bo is behind her for Emma.
 fn steps_to(start: Start) -> List<Step> {
@@ -56,6 +61,7 @@ fn steps_to(start: Start) -> List<Step> {
       :change_pulling(north, false),
       :pass_four_days,
     ]
+    :canceled_when_ready => [:check_in(wanted, north), :cancel(ann, emma)]
   }
 
   line + more
@@ -136,6 +142,16 @@ test "a step that moves or relies on an earmark, and any other, act as if they t
   (step, rival) = (each(shelf_steps), each(rivals + shelf_steps))
   (first, second) = each((step, rival), (rival, step))
   race(:waiting, :before_its_first_write, first, second)
+}
+
+// Ann, who no longer has a hold, may borrow the spare copy only while Bo's earmarks the one she
+// left.
+test "a loan that relies on a set-aside copy, and any other step, act as if they took turns" {
+  set_time_limit(5m)
+  loan = Step.check_out(spare, central, ann)
+  rival = each(rivals + [Step.change_pulling(north, false), :move_pickup(bo, emma, central)])
+  (first, second) = each((loan, rival), (rival, loan))
+  race(:canceled_when_ready, :before_its_first_write, first, second)
 }
 
 // The loan collects her hold if that's waiting, and cancels it once it has the other copy.
