@@ -38,12 +38,12 @@
 - A branch is closed while it isn't pulling. A hold that's ready there keeps its `collect_by`, even once that's past. On reopening, it has as long left as at the closing, or seven days if its copy was set aside since.
 - A hold that was already due at the closing, but hadn't yet been expired, stays ready until the branch reopens.
 - A branch that was closed before closings were recorded counts as closed from that upgrade.
-- A shelved copy is available unless it's skipped or its branch isn't pulling. A skip lasts 72 hours from the latest one, or until the copy is checked in, lent or reported lost.
-- A title's waiting holds, earliest first, each earmark one available copy that they're eligible for: a local-only one at the pickup branch, or else another there, or else any. Ties go to the lower `copy_id`.
+- A copy is available if its branch is pulling, and it's either shelved and not skipped, or set aside for a hold that has ended. A skip lasts 72 hours from the latest one, or until the copy is checked in, lent or reported lost.
+- A title's waiting holds, earliest first, each earmark one available copy that they're eligible for: a local-only one at the pickup branch, or else another there, or else any. Ties go first to a set-aside copy, and then to the lower `copy_id`.
 - Earmarks follow from how things stand now. They don't count toward a cap, and patrons don't see them.
 - A pull list has a shelved copy only if it's earmarked. A card's room is its cap less its assigned copies, and only that many of its earmarks are listed, earliest hold first. The rest keep their copies, unlisted.
 - A whole pull list takes under three seconds in a library of 500,000 copies and 200,000 holds, with about five copies a title and a few holds a card. Other libraries may take longer.
-- A branch that isn't pulling still lists its set-aside copies whose holds have ended.
+- A set-aside copy whose hold has ended is always listed, with no `hold_id`, even if its branch isn't pulling. An earmark on it uses the card's room like any other, but never makes it spare: it's checked in for, or lent to, the earliest eligible hold.
 - A shelved copy is assigned to a hold only when it's checked in, and then to the earliest eligible hold, whatever it was earmarked for.
 - A shelved copy is always lent to the earliest eligible hold's card. Anyone else may have it unless it's earmarked for another card's hold. For that decision, the scanned copy counts as available.
 - A frozen hold doesn't count as demand. A hold whose card is at its cap does.

@@ -4,7 +4,7 @@ An HTTP service on Postgres that gives each returned library copy to the earlies
 
 A hold is passed over, and keeps its place, while it's frozen, while its card is at its cap on assigned copies, or if the copy is local-only and the pickup is at another branch. A copy stays set aside for 7 days, not counting any time that its branch is closed. Then its hold expires, and the copy goes on the branch's pull list, to be checked in for the next in line.
 
-Each waiting hold earmarks one shelved copy, from its pickup branch if it can. Staff fetch only those, and the spare copies can be lent to anyone. Earmarks aren't stored, but worked out whenever they're needed. NOTES.md has the smaller rules and the open questions.
+Each waiting hold earmarks one copy, from its pickup branch if it can. That's a shelved one, or one that's still set aside for a hold that has ended. Staff fetch only the shelved copies that are earmarked, and the spare ones can be lent to anyone. Earmarks aren't stored, but worked out whenever they're needed. NOTES.md has the smaller rules and the open questions.
 
 ## Running it
 
@@ -86,7 +86,7 @@ The proofs cover what's decided, going by the holds and copies that were found. 
 
 **Proved,** of a title's earmarks (src/earmarks.stet):
 - A hold earmarks at most one copy, and only one that it's eligible for. No copy is earmarked twice.
-- A hold has an earmark whenever it's eligible for an available copy that no earlier hold has earmarked. It gets a local-only one at its pickup branch, or else another there, or else any. Ties go to the first.
+- A hold has an earmark whenever it's eligible for an available copy that no earlier hold has earmarked. It gets a local-only one at its pickup branch, or else another there, or else any. Ties go to the first. Which copies are available, and that set-aside ones come first, is only tested.
 
 **Proved,** of the desks' answers (src/desk.stet and the end of src/queue.stet):
 - A check-in's answer is for the scanned copy's hold. It says to set the copy aside just when it shows that hold as ready. It never says to reshelve a copy that has a hold.
@@ -100,7 +100,7 @@ The proofs cover what's decided, going by the holds and copies that were found. 
 
 **Checked by the database at each commit** (src/database.stet), whichever route or job writes:
 - A hold is filled only if it's eligible and no earlier eligible hold is waiting. A copy is reshelved, sent home or lent to a walk-in only if no eligible hold is waiting.
-- The one exception is a loan from the shelf, which may pass eligible holds if each of them has earmarked another copy. The database works out those earmarks for itself. If the loan collects a hold, it looks only at the holds ahead of that one, so only the server protects a later hold's earmark.
+- The one exception is a loan from the shelf, which may pass eligible holds if each of them has earmarked another copy. The database works out those earmarks for itself, after any hold that the loan canceled has ended. If the loan collects a hold, it looks only at the holds ahead of that one, so only the server protects a later hold's earmark.
 - A hold has one copy and a copy one hold. That copy is set aside at the hold's pickup branch if the hold is ready, and otherwise on its way there.
 - A local-only copy is never recorded anywhere but at home, or assigned to a hold that's picked up elsewhere.
 - A hold starts by waiting, keeps its place, isn't deleted while it's open, and stays ended. It gives its copy back only if that's lost, is collected only if that's lent, and expires only if it was ready and its branch is open.
@@ -113,7 +113,7 @@ A check sees only what's written, so a check-in writes its copy even if nothing 
 - The server is compared with a plain model on generated steps, and searched for a request that gets a 500.
 - Check-ins, check-outs, losses, cancellations, freezes, changes of pickup, lowered caps and expiry are forced to overlap in pairs, and have to act as if they took turns. Check-ins are also raced in a simulation and across two real servers, and crashed partway through.
 - A change of pickup in transit is also overlapped with each of those steps while one of the two is half saved. It's raced against its copy's arrival in a simulation and across two real servers.
-- Loans of spare copies, skips and closings of a branch are forced to overlap with each of those steps, and with each other. Walk-ins also race for a title's copies across two real servers.
+- Loans of spare copies, skips and closings of a branch are forced to overlap with each of those steps, and with each other. So is a loan that relies on a set-aside copy's earmark, with those steps and a closing. Walk-ins also race for a title's copies across two real servers.
 - Closing and reopening a branch are forced to overlap with each of those steps on a hold there. Generated spells of opening and closing have to leave each patron just seven open days.
 - A loan of another copy to a patron is forced to overlap with each of those steps on their hold. It's raced against the check-in that fills that hold across two real servers.
 - One card's holds are raced to its hold limit, in forced overlaps and across two real servers.

@@ -238,6 +238,7 @@ pub Migrations is db.Schema {
     ),
     db.step("drop_deadline_index", "drop index concurrently if exists hold_by_deadline"),
     db.step("record_closings", record_closings),
+    db.step("earmark_set_aside_copies", earmark_set_aside_copies),
   ]
 }
 
@@ -499,4 +500,57 @@ const record_closings: Sql = """
     when (not new.is_pulling or new.closed_at is not null) execute function time_closing();
 
   update branch set closed_at = now() where not is_pulling
+  """
+
+// Replaces the function in `lend_spare_copies`. A copy that's set aside for no hold is available
+// too, and comes before the shelved ones.
+const earmark_set_aside_copies: Sql = """
+  create or replace function verify_shelf_loan() returns trigger language plpgsql as $$
+  declare
+    collected_id bigint := (
+      select id from hold where copy_id = new.id and status = 'collected' and xmin = new.xmin);
+    passed_holds cursor for
+      select pickup_branch_id from hold
+      where title_id between old.title_id and old.title_id and status = 'waiting'
+        and (collected_id is null or id < collected_id) and not is_frozen and is_eligible(hold, old)
+      order by title_id, id;
+
+    -- The copies that aren't earmarked yet, and their branches. Local-only ones come last, and have
+    -- their branch negated. So a hold that finds none at its own branch can have the first.
+    copy_ids bigint[];
+    places bigint[];
+    best integer;
+  begin
+    for passed in passed_holds loop
+      -- A loan that passes nobody reads no other copy, so it can't conflict with their loans.
+      if copy_ids is null then
+        select array_agg(id order by is_local_only, status = 'shelved', id),
+          array_agg(case when is_local_only then -branch_id else branch_id end
+            order by is_local_only, status = 'shelved', id)
+        into copy_ids, places
+        from (
+          select id, branch_id, is_local_only, status from copy
+          where title_id = old.title_id and id <> old.id
+            and case status
+              when 'shelved' then (skipped_until > now()) is not true
+              when 'set_aside' then (select count(*) from hold
+                where copy_id = copy.id and hold.status in ('in_transit', 'ready')) = 0
+              else false end
+            and (select is_pulling from branch where branch.id = copy.branch_id)
+          union all select old.id, old.branch_id, old.is_local_only, old.status) available;
+      end if;
+
+      best := coalesce(
+        array_position(places, -passed.pickup_branch_id),
+        array_position(places, passed.pickup_branch_id),
+        1);
+      if copy_ids[best] = old.id then
+        raise sqlstate '23R01' using constraint =
+          case when collected_id is null then 'free_copy_is_unwanted' else 'filled_hold_was_first' end;
+      end if;
+      copy_ids := copy_ids[:best - 1] || copy_ids[best + 1:];
+      places := places[:best - 1] || places[best + 1:];
+    end loop;
+    return null;
+  end $$
   """

@@ -1,11 +1,12 @@
-// Which shelved copy is meant for which waiting hold. These functions only decide, and touch no
+// Which available copy is meant for which waiting hold. These functions only decide, and touch no
 // table.
 import sql { Row }
 import server/row_ids { Id }
 import ./access { Branches, Copies }
 import ./queue { Candidate }
 
-// A local-only copy's branch is its home.
+// A copy on the open shelves, or left on the shelf for pickups. A local-only one's branch is its
+// home.
 pub data ShelvedCopy is Row { id: Id<Copies>, branch_id: Id<Branches>, is_local_only: Bool }
 
 // ## Earmarking a title's copies
@@ -34,8 +35,8 @@ spec fn is_free(chosen: [Size?], place: Int, at: Int) -> Bool {
   }
 }
 
-// Takes a title's waiting holds and its available copies, each in order of id. For each hold,
-// returns the position of the copy that it earmarks, if any.
+// Takes a title's waiting holds in order of id, and its available copies in the order that settles
+// ties. For each hold, returns the position of the copy that it earmarks, if any.
 pub fn choose(line: [Candidate], copies: [ShelvedCopy]) -> List<Size?> {
   claim result.size == line.size
 

@@ -241,7 +241,7 @@ test "a pull list has each copy of a title once, in order, across pages" {
     hold = ann.place(emma, central)
     expect dee.check_in("E2", central) == "set_aside at Central for hold {hold}"
     expect ann.client.delete("/holds/{hold}").status() == 204
-    for patron in [ann, make_patron("bo"), make_patron("cy")] {
+    for patron in [ann, make_patron("bo"), make_patron("cy"), make_patron("di")] {
       for title in [emma, dune] { _ = patron.place(title, central) }
     }
 

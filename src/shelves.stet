@@ -5,6 +5,7 @@ import server/db { Tx }
 import server/http { Staff }
 import server/row_ids { Id }
 import ./access { Bearer, Branches, Copies, Titles }
+import ./catalog { CopyStatus }
 import ./earmarks { ShelvedCopy }
 import ./queue { Candidate }
 
@@ -27,7 +28,10 @@ pub fn find_earmarks(
   var found = List<Earmark>()
   for title_id, rows in fronts_of_lines(edit tx, staff, available).group_by(row => row.title_id) {
     line = rows.map(row => row.hold).sorted_by(hold => hold.id)
-    copies = by_title[title_id].map(row => row.item).sorted_by(item => item.id)
+
+    // A set-aside copy wins a tie, since staff have to fetch it anyway.
+    in_order = by_title[title_id].sorted_by(row => (row.status != :set_aside, row.item.id))
+    copies = in_order.map(row => row.item)
     for place, chosen in earmarks.choose(line, copies) {
       if chosen is some(at) {
         found.push(Earmark { copy_id: copies[at].id, hold: line[place] })
@@ -38,15 +42,20 @@ pub fn find_earmarks(
   found
 }
 
-data AvailableCopy is Row { title_id: Id<Titles>, item: ShelvedCopy }
+data AvailableCopy is Row { title_id: Id<Titles>, status: CopyStatus, item: ShelvedCopy }
 
+// The copies at open branches that are shelved and not skipped, or set aside for no hold.
 fn available_copies(staff: Staff<Bearer>, scanned: Id<Copies>?) -> sql.Rows<AvailableCopy> {
   """
-    select copy.title_id, copy.id, copy.branch_id, copy.is_local_only
+    select copy.title_id, copy.status, copy.id, copy.branch_id, copy.is_local_only
     from {access.copies_for_staff(staff)}
-    where copy.status = 'shelved' and (
-      copy.id = {scanned}
-      or (copy.skipped_until is null or copy.skipped_until <= now()) and copy.branch_id not in (
+    where (
+        copy.status = 'shelved'
+          and (copy.id = {scanned} or copy.skipped_until is null or copy.skipped_until <= now())
+        or copy.status = 'set_aside' and (
+          select hold.id from {access.holds_for_staff(staff)}
+          where hold.copy_id = copy.id and hold.status in ('in_transit', 'ready')) is null)
+      and (copy.id = {scanned} or copy.branch_id not in (
         select branch.id from {access.branches()} where not branch.is_pulling))
     """
 }
