@@ -66,6 +66,26 @@ test "a late copy moves to the new branch's late list, and is just as late" {
   })
 }
 
+test "a late list shows which branch a copy left for, whichever its hold has since chosen" {
+  with_library(dee => {
+    make_copy("E1", emma, south)
+    ann = make_patron("ann", cap: 3)
+    hold = ann.place(emma, north)
+    expect dee.check_in("E1", south) == "send to North for hold {hold}"
+    expect ann.move_pickup(hold, central).status() == 200
+    move_clock(day * 6)
+    late = dee.late_page(central)
+    expect late.text_at("items.0.barcode") == "E1"
+    expect late.int_at("items.0.sent_from_branch_id") == south
+    expect late.int_at("items.0.sent_to_branch_id") == north
+
+    expect dee.check_in("E1", north) == "send to Central for hold {hold}"
+    resent = dee.late_page(central, "days=0")
+    expect resent.int_at("items.0.sent_from_branch_id") == north
+    expect resent.int_at("items.0.sent_to_branch_id") == central
+  })
+}
+
 test "a refused change leaves a hold in transit and its copy as they were" {
   with_library(dee => {
     (ann, hold) = send_to_ann(dee)
