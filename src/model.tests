@@ -43,6 +43,7 @@ pub data Book {
   at: Int,
   status: Text = "shelved",
   days_since_scan: Int = 0,
+  trip: Text = "",  // Where it was last scanned, and the branch that the answer named.
   is_skipped: Bool = false,
 }
 
@@ -146,6 +147,7 @@ fn Model.check_in(edit self, book: Int, here: Int) -> Text {
   (name, is_here) = (branch_names[to - 1], to == here)
   @books[book].at = to
   @books[book].days_since_scan = 0
+  @books[book].trip = "from {here} to {to}"
   @books[book].is_skipped = false
   @books[book].status = "in_transit"
   at = found else {
@@ -381,10 +383,16 @@ fn Model.compare_lists(self, dee: Person, branch: Int) {
     var late = List<Text>()
     for number, book in @books {
       is_coming = book.status == "in_transit" and book.at == branch
-      if is_coming and book.days_since_scan >= days { late.push("{number}") }
+      if is_coming and book.days_since_scan >= days { late.push("{number} {book.trip}") }
     }
 
-    expect dee.late_list(branch, "days={days}").sorted() == late
+    page = dee.late_page(branch, "days={days}")
+    rows = List.filled_by(page.int_at("items.size"), i => {
+      (from, to) = ("items.{i}.sent_from_branch_id", "items.{i}.sent_to_branch_id")
+      "{page.text_at("items.{i}.barcode")} from {page.int_at(from)} to {page.int_at(to)}"
+    })
+
+    expect rows.sorted() == late
   }
 
   // Each is a title, its waiting holds and its copies.
