@@ -51,5 +51,5 @@
 - Hold ids come from one counter, so they show how many holds others have placed, though not whose or on what.
 - `too_many_holds` is given only if no other refusal applies. A card that's above its limit keeps its holds, and they're served as usual.
 - Each check-in that answers `send` starts a copy's time in transit again. Being late changes nothing by itself.
-- A change of pickup moves a copy to the new branch's late list, with the same `sent_at` and `sent_from_branch_id`.
-- A copy that was in transit before sendings were recorded counts from that upgrade, and has no `sent_from_branch_id`.
+- A change of pickup moves a copy to the new branch's late list, with the same `sent_at`, `sent_from_branch_id` and `sent_to_branch_id`.
+- A copy that was in transit before sendings were recorded counts from that upgrade, and has no `sent_from_branch_id`. One that was sent before destinations were recorded has no `sent_to_branch_id`.

@@ -62,7 +62,7 @@ The roles are `patron`, `desk` and `admin`, and each may do all that the one bef
 | `POST /skips` | desk | Keeps the shelved copy with this `barcode` from being earmarked for 72 hours, or until it's checked in, lent or lost. Any other copy gets 409 `not_shelved` |
 | `GET /branches/:id/pull-list` | desk | Lists the copies to fetch and check in: shelved ones that are earmarked for a hold that its card has room for, each with that `hold_id`, and set-aside ones whose hold has ended |
 | `GET /branches/:id/demand` | desk | Ranks titles by the holds waiting at the branch per copy able to serve it. Those with no such copy come first, with a null `holds_per_copy` |
-| `GET /branches/:id/late-transits?days=` | desk | Lists the copies in transit to the branch that were sent at least `days` times 24 hours ago (0 to 365, or 5 if left out), oldest first. Each has its `sent_at`, `sent_from_branch_id` and any `hold_id` |
+| `GET /branches/:id/late-transits?days=` | desk | Lists the copies in transit to the branch that were sent at least `days` times 24 hours ago (0 to 365, or 5 if left out), oldest first. Each has its `sent_at`, `sent_from_branch_id` and any `hold_id`, and in `sent_to_branch_id` the branch that its latest `send` named |
 | `GET /copies?title_id=`, `GET /accounts` | desk | Lists them |
 | `POST /branches`, `POST /titles` | admin | Adds one, from its `name` |
 | `PATCH /branches/:id` | admin | Sets `is_pulling`. While that's false, the branch is closed: its copies aren't earmarked, and its ready holds don't expire. Reopening moves their `collect_by` |
@@ -117,7 +117,7 @@ A check sees only what's written, so a check-in writes its copy even if nothing 
 - Closing and reopening a branch are forced to overlap with each of those steps on a hold there. Generated spells of opening and closing have to leave each patron just seven open days.
 - A loan of another copy to a patron is forced to overlap with each of those steps on their hold. It's raced against the check-in that fills that hold across two real servers.
 - One card's holds are raced to its hold limit, in forced overlaps and across two real servers.
-- The upgrade is run on rows from before hold limits and late lists, including a token that was issued to account 1, on rows from before earmarks, and on a branch that was already closed.
+- The upgrade is run on rows from before hold limits and late lists, including a token that was issued to account 1, on rows from before earmarks, on a branch that was already closed, and on a copy that was already on its way.
 - The steps to shut out someone who had `ADMIN_TOKEN` are taken after generated ways of keeping a token, and have to end each one.
 - Each route that writes is sent with a token that's replaced partway through.
 - A patron's replies are compared with and without another's waiting hold, apart from placing a hold, which is compared for two titles that the other might want.

@@ -239,6 +239,7 @@ pub Migrations is db.Schema {
     db.step("drop_deadline_index", "drop index concurrently if exists hold_by_deadline"),
     db.step("record_closings", record_closings),
     db.step("earmark_set_aside_copies", earmark_set_aside_copies),
+    db.step("record_destinations", record_destinations),
   ]
 }
 
@@ -552,5 +553,23 @@ const earmark_set_aside_copies: Sql = """
       places := places[:best - 1] || places[best + 1:];
     end loop;
     return null;
+  end $$
+  """
+
+// A copy's `branch_id` follows a change of pickup, and `sent_to_branch_id` doesn't. It's cleared
+// with the rest of the sending, so this replaces the function in `record_sendings`.
+const record_destinations: Sql = """
+  alter table copy add column sent_to_branch_id bigint references branch;
+
+  create or replace function time_transit() returns trigger language plpgsql as $$
+  begin
+    if new.status = 'in_transit' then
+      new.sent_at := coalesce(new.sent_at, now());
+    else
+      new.sent_at := null;
+      new.sent_from_branch_id := null;
+      new.sent_to_branch_id := null;
+    end if;
+    return new;
   end $$
   """

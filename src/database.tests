@@ -121,6 +121,7 @@ test "a copy is on the late list even if no check-in sent it" {
     expect outcome(["update copy set status = 'in_transit'"]) == "saved"
     page = dee.late_page(central, "days=0")
     expect page.int_at("items.size") == 1 and not page.contains("sent_from_branch_id")
+    expect not page.contains("sent_to_branch_id")
   })
 }
 

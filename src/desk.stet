@@ -73,11 +73,12 @@ fn check_in(desk: Desk, edit tx: Tx, scan: CheckIn) -> Slip {
   route = queue.route(item, scan.branch_id, found?.pickup_branch_id)
 
   // Unlike `save`, this writes even if nothing has changed, so the database checks every check-in.
-  // It keeps the time and the branch of the scan only if the copy is sent.
+  // It keeps the time and the two branches only if the copy is sent.
   tx.must_change("""
     update {access.copies_for_staff(staff)}
     set status = {status_after(route.action)}, branch_id = {route.branch_id},
-      sent_at = now(), sent_from_branch_id = {scan.branch_id}, skipped_until = null
+      sent_at = now(), sent_from_branch_id = {scan.branch_id},
+      sent_to_branch_id = {route.branch_id}, skipped_until = null
     where id = {item.id}
     """)
 

@@ -115,7 +115,7 @@ fn change_hold(patron: Patron, edit tx: Tx, id: Int, changes: HoldChanges) -> Ho
   changed
 }
 
-// Has the hold's copy go to its pickup branch. When it was sent, and from where, stay as they are.
+// Has the hold's copy go to its pickup branch. The record of its sending stays as it is.
 fn redirect_copy(edit tx: Tx, patron: Patron, hold: Hold) {
   copies = access.copies_on_their_way(patron)
   item = row.required(tx.one<Item>("select * from {copies} where id = {hold.copy_id}"))

@@ -149,6 +149,7 @@ data Transit is Json, Row {
   title: Text,
   sent_at: Moment,
   sent_from_branch_id: Id<Branches>?,  // None if it was sent before that was recorded.
+  sent_to_branch_id: Id<Branches>?,    // Likewise. It's another branch if the pickup has changed.
   hold_id: Int?,
 }
 
@@ -167,7 +168,7 @@ fn late_transits(
   catalog.check_branch_exists(edit tx, id)
   transits: sql.Rows<Transit> = """
     select copy.id as copy_id, copy.barcode, copy.title_id, title.name as title, copy.sent_at,
-      copy.sent_from_branch_id, (
+      copy.sent_from_branch_id, copy.sent_to_branch_id, (
         select hold.id from {access.holds_for_staff(staff)}
         where hold.copy_id = copy.id and hold.status in ('in_transit', 'ready')) as hold_id
     from {access.copies_for_staff(staff)} join {access.titles()} on title.id = copy.title_id

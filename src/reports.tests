@@ -360,7 +360,7 @@ test "a copy is on its destination's late list after five days, until it's repor
     expect sent_at.starts_with("2027-03-01T11:00")
     expect page.json_at("items").replace(sent_at, "T")
       == `[{"copy_id":1,"barcode":"E1","title_id":1,"title":"Emma","sent_at":"T",`
-        + `"sent_from_branch_id":1,"hold_id":1}]`
+        + `"sent_from_branch_id":1,"sent_to_branch_id":2,"hold_id":1}]`
 
     move_clock(119h)
     expect dee.late_list(north) == [] and dee.late_list(central, "days=0") == []
@@ -441,5 +441,24 @@ test "a late list counts copies that were already in transit from the upgrade" {
       expect page.text_at("items.0.sent_at").starts_with("2027-03-01T09:00")
       expect not page.contains("sent_from_branch_id")
     }
+  })
+}
+
+const copy_sent_to_north: Sql = """
+  insert into branch (name) values ('Central'), ('North');
+  insert into title (name) values ('Emma');
+  insert into copy
+    (barcode, title_id, home_branch_id, is_local_only, status, branch_id, sent_from_branch_id)
+  values ('E2', 1, 2, false, 'in_transit', 2, 1)
+  """
+
+test "a late list doesn't say where a copy was sent to before the upgrade" {
+  with_upgraded_server(33, copy_sent_to_north, () => {
+    staff = Person { id: 1, client: admin() }
+    page = staff.late_page(north, "days=0")
+    expect page.int_at("items.0.sent_from_branch_id") == central
+    expect not page.contains("sent_to_branch_id")
+    expect staff.check_in("E2", central) == "send to North"
+    expect staff.late_page(north, "days=0").int_at("items.0.sent_to_branch_id") == north
   })
 }
