@@ -21,6 +21,10 @@ pub fn find_earmarks(
   scanned: Id<Copies>? = none,
 ) -> List<Earmark> {
   if title_ids.is_empty() { return [] }
+
+  // Postgres guesses that every copy's hold is looked up, and that each limit on a line is large.
+  // It would take 0.4 s to compile what runs in 5 ms.
+  _ = tx.one<Text>("select set_config('jit', 'off', true)")
   available = tx.all<AvailableCopy>(
     "select * from {available_copies(staff, scanned)} item where item.title_id = any({title_ids})"
   )
@@ -92,8 +96,6 @@ fn fronts_of_lines(
     where hold.status = 'waiting' and not hold.is_frozen and standing.assigned < standing.cap
     """
 
-  // Postgres guesses that each limit is large, and would take 0.4 s to compile what runs in 5 ms.
-  _ = tx.one<Text>("select set_config('jit', 'off', true)")
   homes = local_copies.keys()
   tx.all<HoldInLine>("""
     select front.*
