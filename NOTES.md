@@ -1,7 +1,7 @@
 # Notes
 
 ## Open questions about the spec
-- Should there be a limit on changing the pickup branch while a copy is on its way? A patron who changes it before each arrival keeps the copy traveling, and their week never starts. Each `send` also restarts the copy's time in transit, so it needn't ever be late. No limit was asked for, so there's none.
+- Should a copy that's still in transit when its hold ends count for earmarks, as a set-aside one does? It doesn't, so a shelved copy can be fetched for the next patron while that one is on its way to the same branch.
 
 ## Rules that must always hold
 1. Nobody gets a copy ahead of me if I asked first and could have had it, unless it was lent from the shelf and another is earmarked for me. That holds however many desks lend at once.
@@ -27,6 +27,7 @@
 - A hold's `placed_at` is when it got its place, so a title's line is in order of those times.
 - Only its patron changes or cancels a hold, unless a loan to them ends it. It can be frozen or unfrozen only while it's waiting, and given another pickup branch while it's waiting or in transit.
 - A hold in transit takes its copy with it to the new pickup branch, whatever its card's cap and whoever else is waiting. It stays in transit until the copy is checked in there, even if that branch sent it.
+- There's no limit on changes of pickup in transit, even though a patron who makes one before each arrival keeps the copy traveling.
 - A local-only copy can't follow its hold (rule 4), so that change gets 409 `local_only`, and the hold keeps its copy. `not_waiting` comes before `unknown_branch`, and that before `local_only`.
 - A hold is accepted even if no copy can serve its pickup branch yet.
 - A patron may make 300 changes to holds in 10 minutes on each server, and then gets 429. Ended holds are kept.
@@ -41,10 +42,10 @@
 - A copy is available if its branch is pulling, and it's either shelved and not skipped, or set aside for a hold that has ended. A skip lasts 72 hours from the latest one, or until the copy is checked in, lent or reported lost.
 - A title's waiting holds, earliest first, each earmark one available copy that they're eligible for: a local-only one at the pickup branch, or else another there, or else any. Ties go first to a set-aside copy, and then to the lower `copy_id`.
 - Earmarks follow from how things stand now. They don't count toward a cap, and patrons don't see them.
-- A pull list has a shelved copy only if it's earmarked. A card's room is its cap less its assigned copies, and only that many of its earmarks are listed, earliest hold first. The rest keep their copies, unlisted.
-- A whole pull list takes under three seconds in a library of 500,000 copies and 200,000 holds, with about five copies a title and a few holds a card. Other libraries may take longer.
+- A pull list has a shelved copy only if it's earmarked. A card's room is its cap less its assigned copies, and only that many of its earmarks are listed, earliest hold first. The rest keep their copies, unlisted, and still stop a loan of them.
+- A whole pull list takes under three seconds in a library of 500,000 copies and 200,000 holds, with about five copies a title and a few holds a card, at a branch with about a twentieth of the library. Other libraries and larger branches may take longer.
 - A set-aside copy whose hold has ended is always listed, with no `hold_id`, even if its branch isn't pulling. An earmark on it uses the card's room like any other, but never makes it spare: it's checked in for, or lent to, the earliest eligible hold.
-- A shelved copy is assigned to a hold only when it's checked in, and then to the earliest eligible hold, whatever it was earmarked for.
+- A shelved copy is assigned to a hold only when it's checked in, and then to the earliest eligible hold, whatever it was earmarked for. That's so even if it leaves a later hold with no earmark.
 - A shelved copy is always lent to the earliest eligible hold's card. Anyone else may have it unless it's earmarked for another card's hold. For that decision, the scanned copy counts as available.
 - A frozen hold doesn't count as demand. A hold whose card is at its cap does.
 - A cap counts a copy from the check-in that assigns it until it's collected or its hold ends. Loans don't count.

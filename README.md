@@ -72,7 +72,7 @@ The roles are `patron`, `desk` and `admin`, and each may do all that the one bef
 | `PUT /cards/:id` | admin | Gives the account with this id a card, or changes its `cap` and, optionally, its `hold_limit`. That's 50 on a new card unless it's given |
 | `GET /healthz` | anyone | Says whether the server is up |
 
-A hold's `status` goes from `waiting`, by `in_transit` if need be, to `ready`, and ends as `collected`, `canceled` or `expired`. A list has up to 100 `items`, and a `next` to pass as `?after=` if there are more. A write that repeats an `Idempotency-Key` header gets its first reply, apart from issuing a token. A refusal is JSON with an `error`, and often a `code`.
+A hold's `status` goes from `waiting`, by `in_transit` if need be, to `ready`, and ends as `collected`, `canceled` or `expired`. A list has up to 100 `items`, and a `next` to pass as `?after=` if there are more. A write that repeats an `Idempotency-Key` header within a day gets its first reply, apart from issuing a token. One that was refused saved nothing, so it runs again under the same key. A refusal is JSON with an `error`, and often a `code`.
 
 ## How sure it is
 
@@ -122,15 +122,16 @@ A check sees only what's written, so a check-in writes its copy even if nothing 
 - Each route that writes is sent with a token that's replaced partway through.
 - A patron's replies are compared with and without another's waiting hold, apart from placing a hold, which is compared for two titles that the other might want.
 - Each of the database's checks above is sent a write that it has to refuse.
-- Three scripts take too long for the gate, so `slow/run` runs them. One has 400,000 copies and 150,000 holds. There a change of pickup in transit took under 30 ms, a check-in took 6 ms, or 0.3 s if it had to pass over 50,000 frozen holds, and the demand report took about 0.4 s. By hand, passing over 50,000 cards at their cap took 1 s.
+- Three scripts take too long for the gate, so `slow/run` runs them. One has 400,000 copies and 150,000 holds. There a change of pickup in transit took under 30 ms, a check-in took 6 ms, or 0.3 s if it had to pass over 50,000 frozen holds, the demand report took about 0.4 s, and reopening a branch with 10,000 ready holds took 0.4 s, or up to 1.3 s by hand while desks were scanning. By hand, passing over 50,000 cards at their cap took 1 s.
 - Another script checks that a long search costs about what a short one does, that a report's cost doesn't multiply a title's copies by its holds, and that a pull list's page costs no more as the list grows.
-- A third has 20 branches, 500,000 copies and 200,000 holds, with five copies a title and four holds a card. All the pages of a pull list of 6,800 rows took 1.8 s, and a check-out took 8 ms.
+- A third has 20 branches, 500,000 copies and 200,000 holds, with five copies a title and four holds a card. All the pages of a pull list of 7,100 rows took 1.1 s, and a check-out took 5 ms.
 
-A pull list takes longer where titles have more copies or cards have more holds, since each page works out its titles' earmarks afresh. These were timed by hand on four cores, in libraries of that same size. The limit of three seconds is only for about five copies a title and a few holds a card, and these times have been accepted.
+A pull list takes longer where titles have more copies or cards have more holds, since each page works out its titles' earmarks afresh. These were timed by hand on four cores, in libraries of that same size. The limit of three seconds is only for about five copies a title, a few holds a card and a branch with about a twentieth of the library, and these times have been accepted.
 
 | Library | A branch's whole list |
 |-|-|
 | Five copies a title, and one title with 300 copies and a very long line | 1.5 s |
+| Five copies a title, at a branch with a quarter or a third of the library | 9.5 s or 11 s |
 | Ten copies a title, with most holds on a few of the titles | 3 s |
 | Five copies a title, and 50 holds on every card, with caps of 5, 10 or 25 | 2 s, 3 s or 5 s |
 | 20 copies a title | 4 s |
@@ -138,3 +139,5 @@ A pull list takes longer where titles have more copies or cards have more holds,
 | Popular titles with up to 1,500 copies, or up to 10,000, added at random | 6 s or 14 s |
 
 No page took over 0.4 s. A check-out took under 0.04 s for a title with up to 1,500 copies, and 1.3 s for one with 200,000.
+
+These times have been accepted too. A branch's whole demand report of 8,200 rows took 8 to 11 s. Sixteen desks that never paused made about 60 check-ins a second on titles with lines of 1,000, and a few got 503 with a line of 15,000. Desks that each scanned once a second waited at most 0.14 s.
