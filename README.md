@@ -4,7 +4,7 @@ An HTTP service on Postgres that gives each returned library copy to the earlies
 
 A hold is passed over, and keeps its place, while it's frozen, while its card is at its cap on assigned copies, or if the copy is local-only and the pickup is at another branch. A copy stays set aside for 7 days, not counting any time that its branch is closed. Then its hold expires, and the copy goes on the branch's pull list, to be checked in for the next in line.
 
-Each waiting hold earmarks one copy, from its pickup branch if it can. That's a shelved one, or one that's still set aside for a hold that has ended. Staff fetch only the shelved copies that are earmarked, and the spare ones can be lent to anyone. Earmarks aren't stored, but worked out whenever they're needed. NOTES.md has the smaller rules and the open questions.
+Each waiting hold earmarks one copy, from its pickup branch if it can. That's a shelved one, or one that's still set aside for a hold that has ended. Staff fetch only the shelved copies that are earmarked, and the spare ones can be lent to anyone. Earmarks aren't stored, but worked out whenever they're needed. NOTES.md has the smaller rules.
 
 ## Running it
 
