@@ -50,6 +50,17 @@ test "a new token ends the last one" {
   })
 }
 
+test "a token that's issued twice under one key is new each time, and only the second signs in" {
+  with_server(() => {
+    (bob, with_key) = (add_person("bob", :patron), admin().with_header("idempotency-key", "once"))
+    first = with_key.post("/accounts/{bob.id}/token", "").text_at("token")
+    second = with_key.post("/accounts/{bob.id}/token", "").text_at("token")
+    expect first != second
+    expect with_token("bob", first).get("/holds").status() == 401
+    expect with_token("bob", second).get("/holds").status() == 200
+  })
+}
+
 test "the first administrator is issued no token, and is shut out by changing ADMIN_TOKEN" {
   with_server(() => {
     ada = add_person("ada", :admin)

@@ -2,7 +2,7 @@ import tasks
 import server/scenarios { move_clock }
 import ./scene {
   admin, central, emma, make_copy, make_patron, make_title, north, refusal, set_cap, south,
-  make_emmas, set_pulling, add_person, with_upgraded_server, with_library,
+  make_emmas, set_pulling, set_terms, add_person, with_upgraded_server, with_library,
 }
 
 with scenarios
@@ -239,6 +239,22 @@ test "a check-out needs staff and a card, and lends a local-only copy only at ho
   })
 }
 
+test "a refused loan runs again under the same key, and one that was made doesn't" {
+  with_library(dee => {
+    make_emmas(1)
+    (ann, bob) = (make_patron("ann", cap: 3), make_patron("bob", cap: 3))
+    (hold, with_key) = (ann.place(emma, north), dee.with_key("once"))
+    expect refusal(with_key.check_out("E1", central, bob.id)) == "409 held_for_another"
+    expect ann.client.delete("/holds/{hold}").status() == 204
+    for _ in 0..2 {
+      loan = with_key.check_out("E1", central, bob.id)
+      expect loan.status() == 200 and loan.body == `{}`
+    }
+
+    expect refusal(dee.check_out("E1", central, bob.id)) == "409 already_on_loan"
+  })
+}
+
 // ## A loan that doesn't collect the borrower's hold
 
 test "a patron who borrows another copy gives up the one that's set aside for them" {
@@ -282,6 +298,24 @@ test "a loan cancels the borrower's hold on that title, and no other, if it can'
     expect loan.body == `{"canceled_hold":` + ann.client.get("/holds/{on_emma}").body + `}`
     expect loan.json_at("canceled_hold.is_frozen") == "false"
     if reason == "in transit" { expect dee.check_in("E2", north) == "send to South" }
+  })
+}
+
+test "a hold that a loan cancels makes room under its card's cap and hold limit" {
+  with_library(dee => {
+    (ann, dune, ulysses) = (make_patron("ann"), make_title("Dune"), make_title("Ulysses"))
+    set_terms(ann, cap: 1, hold_limit: 2)
+    for barcode in ["E1", "E2"] { make_copy(barcode, emma, central) }
+    make_copy("D1", dune, central)
+    (on_emma, on_dune) = (ann.place(emma, central), ann.place(dune, central))
+    expect dee.check_in("E1", central) == "set_aside at Central for hold {on_emma}"
+    expect dee.all_pulls() == ""
+    expect refusal(ann.try_place(ulysses, central)) == "409 too_many_holds"
+
+    expect dee.check_out("E2", central, ann.id).int_at("canceled_hold.id") == on_emma
+    expect ann.status_of(on_emma) == "canceled"
+    expect dee.all_pulls() == "Central: E1, D1 for hold {on_dune}"
+    expect ann.try_place(ulysses, central).status() == 201
   })
 }
 

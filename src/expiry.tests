@@ -50,6 +50,21 @@ test "only a ready hold expires, even if the server was down at its deadline" {
   })
 }
 
+test "a set-aside copy that turns up at another branch is sent back, and gets a new week" {
+  with_library(dee => {
+    make_emmas(1)
+    ann = make_patron("ann", cap: 3)
+    hold = ann.place(emma, north)
+    expect dee.check_in("E1", north) == "set_aside at North for hold {hold}"
+    pass(day * 6)
+    expect dee.check_in("E1", south) == "send to North for hold {hold}"
+    expect ann.status_of(hold) == "in_transit"
+    expect not ann.client.get("/holds/{hold}").contains("collect_by")
+    expect dee.check_in("E1", north) == "set_aside at North for hold {hold}"
+    expect ann.time_left(hold) == day * 7
+  })
+}
+
 // ## Closed branches
 
 // Also lets the expiry job catch up.
@@ -105,6 +120,25 @@ test "a copy that's set aside at a closed branch waits for seven days in which i
     }
 
     expect ann.time_left(anns) == day * 6
+  })
+}
+
+test "a hold that's past its deadline at a closed branch keeps its copy, and can be collected" {
+  with_library(dee => {
+    make_emmas(1)
+    (ann, bob) = (make_patron("ann", cap: 3), make_patron("bob", cap: 3))
+    hold = ann.place(emma, north)
+    collect_by = dee.try_check_in("E1", north).text_at("hold.collect_by")
+    expect set_pulling(north, false).status() == 200
+    pass(day * 10)
+    slip = dee.try_check_in("E1", north)
+    expect slip.text_at("action") == "set_aside" and slip.text_at("hold.collect_by") == collect_by
+    expect refusal(dee.check_out("E1", north, bob.id)) == "409 held_for_another"
+    expect dee.check_out("E1", north, ann.id).text_at("hold.status") == "collected"
+
+    expect set_pulling(north, true).status() == 200
+    expect ann.status_of(hold) == "collected"
+    expect not ann.client.get("/holds/{hold}").contains("collect_by")
   })
 }
 

@@ -45,6 +45,17 @@ test "a card has one open hold on a title, even if it asks twice at once" {
   })
 }
 
+test "a hold that's placed twice under one key is placed once, and gets the same reply" {
+  with_server(() => {
+    (central, emma) = (make_branch("Central"), make_title("Emma"))
+    ann = make_patron("ann", cap: 3)
+    first = ann.with_key("once").try_place(emma, central)
+    second = ann.with_key("once").try_place(emma, central)
+    expect first.status() == 201 and second.status() == 201 and second.body == first.body
+    expect ann.client.get("/holds").int_at("items.size") == 1
+  })
+}
+
 test "of two holds that are placed at once, the one that's first in line has the earlier time" {
   with_server(() => {
     (central, emma) = (make_branch("Central"), make_title("Emma"))

@@ -1,6 +1,7 @@
 import server/access_test { Customer }
+import server/db { Schema }
 import server/request_search
-import server/scenarios { anonymous }
+import server/scenarios { anonymous, run_command }
 import server/test_db
 import server/two_worlds
 import ./scene {
@@ -8,6 +9,21 @@ import ./scene {
 }
 
 with scenarios
+
+test "a stranger can ask whether the server is up, but can't list the branches" {
+  with_server(() => {
+    expect anonymous().get("/healthz").status() == 200
+    expect anonymous().get("/branches").status() == 401
+  })
+}
+
+test "the server doesn't start without an ADMIN_TOKEN of 16 bytes" {
+  setting = each("", "ADMIN_TOKEN={"x".repeat(15)}")
+  test_db.run(main, database.Migrations.steps, autostart: false, () => {
+    ended = run_command(setting)
+    expect ended.exit_code == 2 and ended.stderr.contains("ADMIN_TOKEN")
+  })
+}
 
 fn set_up_patron(name: Str) -> Customer {
   (patron, clerk) = (make_patron(name), add_person("desk", :desk))

@@ -71,6 +71,34 @@ test "a check-in gives a copy to the earliest hold, whatever it was earmarked fo
   })
 }
 
+test "a check-in for the earliest hold can leave a later one with no earmark" {
+  with_library(dee => {
+    make_emmas(1)
+    make_copy("L2", emma, north, is_local_only: true)
+    (ann, bob) = (make_patron("ann", cap: 3), make_patron("bob", cap: 3))
+    (anns, bobs) = (ann.place(emma, north), bob.place(emma, central))
+    expect dee.all_pulls() == "Central: E1 for hold {bobs}; North: L2 for hold {anns}"
+    expect dee.check_in("E1", central) == "send to North for hold {anns}"
+    expect dee.all_pulls() == "" and bob.status_of(bobs) == "waiting"
+  })
+}
+
+test "a copy in transit isn't earmarked, even once its hold has ended" {
+  with_library(dee => {
+    make_emmas(1)
+    make_copy("E2", emma, south)
+    (ann, bob) = (make_patron("ann", cap: 3), make_patron("bob", cap: 3))
+    anns = ann.place(emma, north)
+    expect dee.check_in("E2", south) == "send to North for hold {anns}"
+    bobs = bob.place(emma, north)
+    expect ann.client.delete("/holds/{anns}").status() == 204
+    expect dee.all_pulls() == "Central: E1 for hold {bobs}"
+    expect refusal(dee.check_out("E1", central, ann.id)) == "409 held_for_another"
+    expect dee.check_in("E2", north) == "set_aside at North for hold {bobs}"
+    expect dee.all_pulls() == ""
+  })
+}
+
 test "an earmark that its card has no room for is kept, but isn't listed" {
   with_library(dee => {
     [a, b, c] = ["A", "B", "C"].map(name => {

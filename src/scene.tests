@@ -35,6 +35,11 @@ pub fn admin() -> TestClient { with_token("admin", admin_token) }
 
 pub data Person { id: Int, client: TestClient }
 
+// The same person, whose requests all have one Idempotency-Key.
+pub fn Person.with_key(self, key: Str) -> Person {
+  Person { id: @id, client: @client.with_header("idempotency-key", key) }
+}
+
 pub fn add_person(name: Str, role: Role) -> Person {
   body = json.object().put("name", name).put("role", role).finish()
   id = admin().post("/accounts", body).int_at("id")
