@@ -40,7 +40,7 @@ fn add_branch(admin: Admin, edit tx: Tx, new: NewBranch) -> Created<Branch> {
 data BranchChanges is Json { is_pulling: Bool }
 
 // A branch that isn't pulling is closed. No hold earmarks a copy there, or expires there. When it
-// reopens, `record_closings` in database.stet moves its holds' deadlines.
+// reopens, `time_closing` in database.stet moves its holds' deadlines.
 fn change_branch(admin: Admin, edit tx: Tx, id: Id<Branches>, changes: BranchChanges) -> Branch {
   branch = find_branch(edit tx, id)
   changed = Branch { ..branch, is_pulling: changes.is_pulling }

@@ -1,8 +1,8 @@
-// No route should send these statements, so the tests send them directly.
 import sql
-import server/db { Db }
+import server/db { Db, Schema }
 import server/scenarios { move_clock }
 import server/test_db
+import ./main
 import ./scene {
   central, emma, make_copy, make_emmas, make_patron, make_title, north, set_pulling, set_terms,
   south, with_library,
@@ -10,8 +10,41 @@ import ./scene {
 
 with scenarios
 
-// Sends the statements as one transaction, and returns "saved" or the name of the rule that refused
-// it. The name matters, since one rule could otherwise hide that another had stopped working.
+// ## Today's schema
+
+// A line for each column, constraint, index, trigger and function that the steps leave.
+fn definitions(steps: [db.Step]) -> Set<Text> {
+  var lines = Set<Text>()
+  test_db.run(main.main, steps, autostart: false, () => {
+    rows = test_db.rows("""
+      select concat_ws(' ', table_name, column_name, udt_name, is_nullable, column_default)
+      from information_schema.columns where table_schema = 'public'
+      union all select concat_ws(' ', conrelid::regclass, conname, pg_get_constraintdef(oid))
+      from pg_constraint where connamespace = 'public'::regnamespace
+      union all select indexdef from pg_indexes where schemaname = 'public'
+      union all select pg_get_triggerdef(oid) from pg_trigger where not tgisinternal
+      union all select pg_get_functiondef(oid)
+      from pg_proc where pronamespace = 'public'::regnamespace
+      """)
+    for row in rows { lines.add(row[0] else panic("each has a definition")) }
+  })
+
+  lines
+}
+
+test "the migrations make just the tables and rules that database.stet shows" {
+  set_time_limit(5m)
+  (migrated, shown) = (definitions(Migrations.steps), definitions(schema))
+  expect migrated.any(line => line.contains("verify_shelf_loan"))
+  expect migrated.difference(shown).keys() == []
+  expect shown.difference(migrated).keys() == []
+}
+
+// ## Writes that break a rule
+
+// No route should send these statements, so this sends them directly, as one transaction. It
+// returns "saved" or the name of the rule that refused them. The name matters, since one rule could
+// otherwise hide that another had stopped working.
 fn outcome(statements: [sql.Statement]) -> Text {
   with db.Pool = db.new_pool(), Db = test_db.of_scene() {
     db.transaction(tx => {

@@ -18,7 +18,7 @@ fn expire(card: auth.Owner, edit tx: Tx, id: Str) {
       "update {holds} set status = 'expired', collect_by = null where id = {id}::bigint"
     )
   } else {
-    // It's put off until the branch reopens, when `record_closings` in database.stet sets it again.
+    // It's put off until the branch reopens, when `time_closing` in database.stet sets it again.
     tx.must_change("update {holds} set expires_at = null where id = {id}::bigint")
   }
 }

@@ -148,7 +148,7 @@ pub spec fn is_same_request(a: Hold, b: Hold) -> Bool {
     and a.pickup_branch_id == b.pickup_branch_id
 }
 
-// How long a copy stays set aside at an open branch. `record_closings` in database.stet has it too.
+// How long a copy stays set aside at an open branch. `time_closing` in database.stet has it too.
 const pickup_window = 168h
 
 // The hold once its copy has been checked in at `here`.
