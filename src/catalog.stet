@@ -107,6 +107,11 @@ pub data Item is Json, Row {
   branch_id: Id<Branches>,  // Where it is, is going or was lent from.
 }
 
+pub fn find_copy(edit tx: Tx, staff: Staff<Bearer>, barcode: Str) -> Item {
+  tx.one<Item>("select * from {access.copies_for_staff(staff)} where barcode = {barcode}")
+    else fail error.new(404, "No copy has that barcode.", code: "unknown_barcode")
+}
+
 data CopyFilter is http.Query { title_id: Id<Titles>? = none }
 
 fn list_copies(staff: Staff<Bearer>, filter: CopyFilter, paging: owned.Wanted<100>) -> Page<Item> {

@@ -3,16 +3,15 @@
 // the copy before its hold, so that two of them can't deadlock.
 import error
 import json { Json }
-import sql
 import server/db { Tx }
 import server/http { Staff }
-import server/row
 import server/row_ids { Id }
 import server/verbs { Verbs }
-import ./access { Bearer, Branches, Desk, Titles }
+import ./access { Bearer, Branches, Desk }
 import ./catalog { Barcode, CopyStatus, Item }
 import ./holds { Hold, HoldStatus }
-import ./queue { Action, Candidate }
+import ./lines
+import ./queue { Action }
 import ./shelves
 
 pub fn add_routes(edit router: http.Router<Bearer>) {
@@ -32,13 +31,15 @@ data Slip is Json { action: Action, branch_id: Id<Branches>, hold: Hold? }
 // Staff check a copy in whenever it reaches them: from a patron, a van or a shelf. Doing so twice
 // is harmless.
 fn check_in(desk: Desk, edit tx: Tx, scan: CheckIn) -> Slip {
-  claim before hold_for(_, _, item) {
-    any find_copy(_, _, barcode) returned found { barcode == scan.barcode and found == item }
+  claim before lines.hold_for(_, _, item) {
+    any catalog.find_copy(_, _, barcode) returned found {
+      barcode == scan.barcode and found == item
+    }
   }
 
   // The slip is for the hold that was found for the scanned copy, and for none only if none was.
   claim if succeeds {
-    any hold_for(_, _, item) returned found {
+    any lines.hold_for(_, _, item) returned found {
       match found {
         some(hold) => result.hold is some(filled)
           and holds.is_same_request(filled, hold)
@@ -67,9 +68,9 @@ fn check_in(desk: Desk, edit tx: Tx, scan: CheckIn) -> Slip {
   }
 
   staff = desk.staff
-  item = find_copy(edit tx, staff, scan.barcode)
+  item = catalog.find_copy(edit tx, staff, scan.barcode)
   catalog.check_branch_exists(edit tx, scan.branch_id)
-  found = hold_for(edit tx, staff, item)
+  found = lines.hold_for(edit tx, staff, item)
   route = queue.route(item, scan.branch_id, found?.pickup_branch_id)
 
   // Unlike `save`, this writes even if nothing has changed, so the database checks every check-in.
@@ -104,15 +105,16 @@ data Loan is Json { hold: Hold?, canceled_hold: Hold? = none }
 
 fn check_out(desk: Desk, edit tx: Tx, scan: CheckOut) -> Loan {
   claim before hold_for_loan(_, _, item, card_id) {
-    card_id == scan.card_id
-      and any find_copy(_, _, barcode) returned found { barcode == scan.barcode and found == item }
+    card_id == scan.card_id and any catalog.find_copy(_, _, barcode) returned found {
+      barcode == scan.barcode and found == item
+    }
   }
 
   // Nobody borrows a copy that's due to another card. If a check-in would give it to one, it's lent
   // only from the shelf, and only if it's spare.
   claim if succeeds {
-    any find_copy(_, _, barcode) returned item {
-      barcode == scan.barcode and any hold_for(_, _, asked) returned first {
+    any catalog.find_copy(_, _, barcode) returned item {
+      barcode == scan.barcode and any lines.hold_for(_, _, asked) returned first {
         asked == item
           and if first is some(hold) and hold.card_id != scan.card_id {
             item.status == :shelved and was_found_spare(item, scan.card_id)
@@ -140,7 +142,7 @@ fn check_out(desk: Desk, edit tx: Tx, scan: CheckOut) -> Loan {
   // A loan that collects no hold cancels the one that the borrower has open on the title.
   claim if succeeds and result.hold is none {
     any hold_for_loan(_, _, item, _) returned _ {
-      any open_hold(_, _, card_id, title_id) returned found {
+      any lines.open_hold(_, _, card_id, title_id) returned found {
         card_id == scan.card_id and title_id == item.title_id and match found {
           some(hold) => result.canceled_hold is some(canceled)
             and holds.is_same_request(canceled, hold)
@@ -154,7 +156,7 @@ fn check_out(desk: Desk, edit tx: Tx, scan: CheckOut) -> Loan {
   claim if succeeds { result.hold is none or result.canceled_hold is none }
 
   staff = desk.staff
-  item = find_copy(edit tx, staff, scan.barcode)
+  item = catalog.find_copy(edit tx, staff, scan.barcode)
   catalog.check_branch_exists(edit tx, scan.branch_id)
   if tx.one<Int>("select id from {access.cards_for_staff(staff)} where id = {scan.card_id}")
       is none {
@@ -182,7 +184,7 @@ fn check_out(desk: Desk, edit tx: Tx, scan: CheckOut) -> Loan {
 // A patron who has borrowed a title needs no other copy of it. One that was assigned to them goes
 // to the next in line when it's next checked in.
 fn cancel_open_hold(edit tx: Tx, staff: Staff<Bearer>, card_id: Int, lent: Item) -> Hold? {
-  hold = try open_hold(edit tx, staff, card_id, lent.title_id)
+  hold = try lines.open_hold(edit tx, staff, card_id, lent.title_id)
   canceled = hold.ended(:canceled)
   tx.save(access.holds_for_staff(staff), hold, canceled)
   canceled
@@ -203,7 +205,7 @@ spec fn was_found_spare(item: Item, card_id: Int) -> Bool {
 // spare.
 fn hold_for_loan(edit tx: Tx, staff: Staff<Bearer>, item: Item, card_id: Int) -> Hold? {
   claim if succeeds {
-    any hold_for(_, _, asked) returned first {
+    any lines.hold_for(_, _, asked) returned first {
       is_anothers = first is some(hold) and hold.card_id != card_id
       asked == item
         and (result == first
@@ -214,12 +216,12 @@ fn hold_for_loan(edit tx: Tx, staff: Staff<Bearer>, item: Item, card_id: Int) ->
   // The hold that's first in line doesn't stand in the way of a spare copy.
   claim if succeeds {
     not was_found_spare(item, card_id)
-      or any own_eligible_hold(_, _, asked, borrower) returned own {
+      or any lines.own_eligible_hold(_, _, asked, borrower) returned own {
         asked == item and borrower == card_id and result == own
       }
   }
 
-  first = try hold_for(edit tx, staff, item)
+  first = try lines.hold_for(edit tx, staff, item)
   if first.card_id == card_id or item.status != :shelved { return first }
 
   earmarks = shelves.find_earmarks(edit tx, staff, [item.title_id], scanned: item.id)
@@ -227,15 +229,7 @@ fn hold_for_loan(edit tx: Tx, staff: Staff<Bearer>, item: Item, card_id: Int) ->
     return first
   }
 
-  own_eligible_hold(edit tx, staff, item, card_id)
-}
-
-fn own_eligible_hold(edit tx: Tx, staff: Staff<Bearer>, item: Item, card_id: Int) -> Hold? {
-  own = tx.all<Candidate>(
-    "select * from {waiting_holds(staff, item)} line where line.card_id = {card_id}"
-  )
-  chosen = try queue.earliest_eligible(item, own)
-  row.required(tx.find<Hold>(access.holds_for_staff(staff), chosen.id))
+  lines.own_eligible_hold(edit tx, staff, item, card_id)
 }
 
 // ## Losing a copy
@@ -246,9 +240,9 @@ data Loss is Json { barcode: Barcode }
 // place in line. If the copy turns up, a check-in puts it back in service.
 fn report_loss(desk: Desk, edit tx: Tx, loss: Loss) {
   staff = desk.staff
-  item = find_copy(edit tx, staff, loss.barcode)
+  item = catalog.find_copy(edit tx, staff, loss.barcode)
   tx.save(access.copies_for_staff(staff), item, Item { ..item, status: :lost })
-  if assigned_hold(edit tx, staff, item) is some(hold) {
+  if lines.assigned_hold(edit tx, staff, item) is some(hold) {
     tx.save(access.holds_for_staff(staff), hold, hold.back_in_line())
   }
 }
@@ -262,7 +256,7 @@ const skip_time = 72h
 // Has holds earmark other copies while this one can't be found. A check-in ends the skip. So in
 // effect do a loan and a loss, since only a check-in shelves the copy again.
 fn skip_copy(desk: Desk, edit tx: Tx, skip: Skip) {
-  item = find_copy(edit tx, desk.staff, skip.barcode)
+  item = catalog.find_copy(edit tx, desk.staff, skip.barcode)
   if item.status != :shelved {
     fail error.conflict("Only a shelved copy can be skipped.", code: "not_shelved")
   }
@@ -271,61 +265,4 @@ fn skip_copy(desk: Desk, edit tx: Tx, skip: Skip) {
     update {access.copies_for_staff(desk.staff)} set skipped_until = now() + {skip_time}
     where id = {item.id}
     """)
-}
-
-// ## Finding a copy and its hold
-
-fn find_copy(edit tx: Tx, staff: Staff<Bearer>, barcode: Str) -> Item {
-  tx.one<Item>("select * from {access.copies_for_staff(staff)} where barcode = {barcode}")
-    else fail error.new(404, "No copy has that barcode.", code: "unknown_barcode")
-}
-
-// The hold that the copy is already assigned to, or else the one that should get it.
-fn hold_for(edit tx: Tx, staff: Staff<Bearer>, item: Item) -> Hold? {
-  assigned_hold(edit tx, staff, item) else next_in_line(edit tx, staff, item)
-}
-
-fn assigned_hold(edit tx: Tx, staff: Staff<Bearer>, item: Item) -> Hold? {
-  tx.one<Hold>("""
-    select * from {access.holds_for_staff(staff)}
-    where copy_id = {item.id} and status in ('in_transit', 'ready')
-    """)
-}
-
-fn open_hold(edit tx: Tx, staff: Staff<Bearer>, card_id: Int, title_id: Id<Titles>) -> Hold? {
-  tx.one<Hold>("""
-    select * from {access.holds_for_staff(staff)}
-    where card_id = {card_id} and title_id = {title_id}
-      and status in ('waiting', 'in_transit', 'ready')
-    """)
-}
-
-// A line may be thousands long, and the hold that's wanted is usually near its front.
-const holds_per_read = 100
-
-fn next_in_line(edit tx: Tx, staff: Staff<Bearer>, item: Item) -> Hold? {
-  var after = 0
-  loop {
-    line = tx.all<Candidate>("""
-      select * from {waiting_holds(staff, item)} line
-      where line.id > {after} order by line.id limit {holds_per_read}
-      """)
-    if queue.earliest_eligible(item, line) is some(chosen) {
-      return row.required(tx.find<Hold>(access.holds_for_staff(staff), chosen.id))
-    }
-
-    if line.size < holds_per_read { return none }
-    after = line[line.size - 1].id
-  }
-}
-
-fn waiting_holds(staff: Staff<Bearer>, item: Item) -> sql.Rows<Candidate> {
-  (all_holds, cards) = (access.holds_for_staff(staff), access.cards_for_staff(staff))
-  """
-    select hold.id, hold.card_id, hold.pickup_branch_id, hold.is_frozen, card.cap,
-      (select count(*) from {all_holds} other
-        where other.card_id = hold.card_id and other.status in ('in_transit', 'ready')) as assigned
-    from {all_holds} join {cards} on card.id = hold.card_id
-    where hold.title_id = {item.title_id} and hold.status = 'waiting'
-    """
 }

@@ -1,3 +1,4 @@
+import sql
 import tasks
 import server/scenarios { move_clock }
 import ./scene {
