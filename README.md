@@ -88,12 +88,12 @@ The proofs cover what's decided, going by the holds and copies that were found. 
 - A hold earmarks at most one copy, and only one that it's eligible for. No copy is earmarked twice.
 - A hold has an earmark whenever it's eligible for an available copy that no earlier hold has earmarked. It gets a local-only one at its pickup branch, or else another there, or else any. Ties go to the first. Which copies are available, and that set-aside ones come first, is only tested.
 
-**Proved,** of the desks' answers (src/desk.stet and the end of src/queue.stet):
+**Proved,** of the desks' answers (src/desk.stet and src/loans.stet):
 - A check-in's answer is for the scanned copy's hold. It says to set the copy aside just when it shows that hold as ready. It never says to reshelve a copy that has a hold.
 - A copy isn't lent if it's already on loan, or if it's local-only and away from home.
 - Nobody borrows a copy that's due to another card, which means that a check-in would give it to that card's hold. The one exception is a spare copy: one that's shelved and, counting it as available, isn't earmarked for another card. Earmarks don't stop whoever is first in line for the copy.
 - The lending rule refuses a loan only for one of those three reasons, and the one that it gives is true. That every other valid check-out succeeds is only tested.
-- A check-out shows a `hold` only if it's the borrower's, and shows it as collected, with that copy.
+- A check-out shows a `hold` only if it's the borrower's, and shows it as collected, with that copy. For a spare copy, whose hold it is gets checked on every call.
 - A check-out that collects no hold looks for the borrower's open hold on that title. It shows a `canceled_hold` just if it found one, and shows that one as canceled. That no open hold is left in the database is only tested.
 
 **Proved,** of every route (src/main.stet): nothing is written until the caller's token has been checked again. That the check refuses a replaced token is only tested.

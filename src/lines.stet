@@ -32,10 +32,14 @@ pub fn open_hold(edit tx: Tx, staff: Staff<Bearer>, card_id: Int, title_id: Id<T
 
 // The card's waiting hold, if that's eligible for the copy, wherever it is in line.
 pub fn own_eligible_hold(edit tx: Tx, staff: Staff<Bearer>, item: Item, card_id: Int) -> Hold? {
+  claim if succeeds and result is some(hold) { hold.card_id == card_id }
+
   own = tx.all<Candidate>(
     "select * from {waiting_holds(staff, item)} line where line.card_id = {card_id}"
   )
-  earliest_eligible_hold(edit tx, staff, item, own)
+  hold = try earliest_eligible_hold(edit tx, staff, item, own)
+  if hold.card_id != card_id { panic("the statement asks for just this card's holds") }
+  hold
 }
 
 // A line may be thousands long, and the hold that's wanted is usually near its front.

@@ -16,6 +16,7 @@ import ./database
 import ./desk
 import ./expiry
 import ./holds
+import ./loans
 import ./reports
 
 // A request saves nothing until its token has been checked again. The expiry job has no token.
@@ -29,6 +30,7 @@ fn add_routes(edit router: http.Router<Bearer>) {
   cards.add_routes(edit router)
   holds.add_routes(edit router)
   desk.add_routes(edit router)
+  loans.add_routes(edit router)
   router.background(expiry.run)
   reports.add_routes(edit router)
   router.health("/healthz", () => true)

@@ -1,5 +1,4 @@
 // Who gets a copy, and where it goes. These functions only decide, and touch no table.
-import error
 import json { Json }
 import sql { Row }
 import server/row_ids { Id }
@@ -79,37 +78,4 @@ pub proof fn local_copy_stays_home(item: Item, here: Id<Branches>, line: [Candid
   require item.is_local_only
   claim route(item, here, earliest_eligible(item, line)?.pickup_branch_id).branch_id
     == item.home_branch_id
-}
-
-// ## Who may take it away
-
-pub table Refusal  | message: error.Sentence {
-  already_on_loan  | "That copy is on loan. Check it in first."
-  local_only       | "That copy is only lent at its home branch."
-  held_for_another | "Someone else's hold comes first. Check the copy in."
-}
-
-// `held_for` is the card of the hold that gets the copy, if one does.
-pub fn refusal_to_lend(item: Item, here: Id<Branches>, card_id: Int, held_for: Int?) -> Refusal? {
-  spec is_out = item.status == :on_loan
-  spec is_away = item.is_local_only and here != item.home_branch_id
-  spec is_anothers = held_for is not none and held_for != some(card_id)
-
-  // Nobody takes a copy that's out, away from the home that it's tied to, or due to someone else.
-  claim if is_out or is_away or is_anothers { result is not none }
-
-  // Nobody is refused for a reason that isn't true. So a patron can always collect their own copy,
-  // and a walk-in can have one that no hold wants.
-  claim if result is some(refusal) {
-    match refusal {
-      :already_on_loan => is_out
-      :local_only => is_away
-      :held_for_another => is_anothers
-    }
-  }
-
-  if item.status == :on_loan { return :already_on_loan }
-  if not can_serve(item, here) { return :local_only }
-  if held_for is some(holder) and holder != card_id { return :held_for_another }
-  none
 }
