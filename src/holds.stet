@@ -20,10 +20,15 @@ pub fn add_routes(edit router: http.Router<Bearer>) {
   router.change("DELETE /holds/:id", cancel_hold)
 }
 
-// A copy is assigned to a hold while that's `in_transit` or `ready`. The last three are final.
+// The last three are final.
 pub type HoldStatus = waiting | in_transit | ready | collected | canceled | expired
 pub HoldStatus is Json
 pub HoldStatus is Row
+
+// For statements, the statuses of a hold that has a copy assigned, and of one that hasn't ended.
+// They're SQL and not values, so that Postgres can match them to its partial indexes.
+pub const assigned_statuses: Sql = "'in_transit', 'ready'"
+pub const open_statuses: Sql = "'waiting', 'in_transit', 'ready'"
 
 pub data Hold is Json, Row {
   id: Int,
@@ -73,7 +78,7 @@ fn place_hold(patron: Patron, edit tx: Tx, new: NewHold) -> Created<Hold> {
   // A title that the card already holds is refused for that reason, below.
   open = row.required(tx.one<OpenHolds>("""
     select count(*) as total, count(*) filter (where title_id = {new.title_id}) as on_title
-    from {access.own_holds(patron)} where status in ('waiting', 'in_transit', 'ready')
+    from {access.own_holds(patron)} where status in ({open_statuses})
     """))
   if open.total >= hold_limit and open.on_title == 0 {
     fail error.conflict("Your card has as many holds as it may.", code: "too_many_holds")
@@ -85,7 +90,7 @@ fn place_hold(patron: Patron, edit tx: Tx, new: NewHold) -> Created<Hold> {
   placed = tx.execute_one<Hold>("""
     insert into {access.own_holds(patron)} (title_id, pickup_branch_id)
     values ({new.title_id}, {new.pickup_branch_id})
-    on conflict (card_id, title_id) where status in ('waiting', 'in_transit', 'ready') do nothing
+    on conflict (card_id, title_id) where status in ({open_statuses}) do nothing
     returning *
     """)
   Created(placed else fail error.conflict("You have a hold on that title.", code: "already_held"))

@@ -7,7 +7,7 @@ import server/row
 import server/row_ids { Id }
 import ./access { Bearer, Titles }
 import ./catalog { Item }
-import ./holds { Hold }
+import ./holds { Hold, assigned_statuses, open_statuses }
 import ./queue { Candidate }
 
 // The hold that the copy is already assigned to, or else the one that should get it.
@@ -18,7 +18,7 @@ pub fn hold_for(edit tx: Tx, staff: Staff<Bearer>, item: Item) -> Hold? {
 pub fn assigned_hold(edit tx: Tx, staff: Staff<Bearer>, item: Item) -> Hold? {
   tx.one<Hold>("""
     select * from {access.holds_for_staff(staff)}
-    where copy_id = {item.id} and status in ('in_transit', 'ready')
+    where copy_id = {item.id} and status in ({assigned_statuses})
     """)
 }
 
@@ -26,7 +26,7 @@ pub fn open_hold(edit tx: Tx, staff: Staff<Bearer>, card_id: Int, title_id: Id<T
   tx.one<Hold>("""
     select * from {access.holds_for_staff(staff)}
     where card_id = {card_id} and title_id = {title_id}
-      and status in ('waiting', 'in_transit', 'ready')
+      and status in ({open_statuses})
     """)
 }
 
@@ -73,7 +73,7 @@ fn waiting_holds(staff: Staff<Bearer>, item: Item) -> sql.Rows<Candidate> {
   """
     select hold.id, hold.card_id, hold.pickup_branch_id, hold.is_frozen, card.cap,
       (select count(*) from {all_holds} other
-        where other.card_id = hold.card_id and other.status in ('in_transit', 'ready')) as assigned
+        where other.card_id = hold.card_id and other.status in ({assigned_statuses})) as assigned
     from {all_holds} join {cards} on card.id = hold.card_id
     where hold.title_id = {item.title_id} and hold.status = 'waiting'
     """

@@ -8,6 +8,7 @@ import server/row_ids { Id }
 import server/verbs { Verbs }
 import ./access { Bearer, Branches, Copies, Titles }
 import ./catalog { CopyStatus }
+import ./holds { assigned_statuses }
 import ./shelves { Survey }
 
 pub fn add_routes(edit router: http.Router<Bearer>) {
@@ -94,7 +95,7 @@ fn free_copies(staff: Staff<Bearer>, branch_id: Id<Branches>) -> sql.Rows<FreeCo
     where copy.branch_id = {branch_id} and (
       copy.status = 'set_aside' and (
         select hold.id from {holds}
-        where hold.copy_id = copy.id and hold.status in ('in_transit', 'ready')) is null
+        where hold.copy_id = copy.id and hold.status in ({assigned_statuses})) is null
       or copy.status = 'shelved' and (
         select branch.is_pulling from {access.branches()} where branch.id = {branch_id}) and (
         select hold.id from {holds}
@@ -170,7 +171,7 @@ fn late_transits(
     select copy.id as copy_id, copy.barcode, copy.title_id, title.name as title, copy.sent_at,
       copy.sent_from_branch_id, copy.sent_to_branch_id, (
         select hold.id from {access.holds_for_staff(staff)}
-        where hold.copy_id = copy.id and hold.status in ('in_transit', 'ready')) as hold_id
+        where hold.copy_id = copy.id and hold.status in ({assigned_statuses})) as hold_id
     from {access.copies_for_staff(staff)} join {access.titles()} on title.id = copy.title_id
     where copy.branch_id = {id} and copy.status = 'in_transit'
       and copy.sent_at <= now() - {lateness.days} * interval '24 hours'

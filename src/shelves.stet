@@ -7,6 +7,7 @@ import server/row_ids { Id }
 import ./access { Bearer, Branches, Copies, Titles }
 import ./catalog { CopyStatus }
 import ./earmarks { ShelvedCopy }
+import ./holds { assigned_statuses }
 import ./queue { Candidate }
 
 // ## A title's earmarks
@@ -58,7 +59,7 @@ fn available_copies(staff: Staff<Bearer>, scanned: Id<Copies>?) -> sql.Rows<Avai
           and (copy.id = {scanned} or copy.skipped_until is null or copy.skipped_until <= now())
         or copy.status = 'set_aside' and (
           select hold.id from {access.holds_for_staff(staff)}
-          where hold.copy_id = copy.id and hold.status in ('in_transit', 'ready')) is null)
+          where hold.copy_id = copy.id and hold.status in ({assigned_statuses})) is null)
       and (copy.id = {scanned} or copy.branch_id not in (
         select branch.id from {access.branches()} where not branch.is_pulling))
     """
@@ -91,7 +92,7 @@ fn fronts_of_lines(
     from {holds} cross join lateral (
       select card.cap, (
         select count(*) from {holds} other
-        where other.card_id = card.id and other.status in ('in_transit', 'ready')) as assigned
+        where other.card_id = card.id and other.status in ({assigned_statuses})) as assigned
       from {cards} where card.id = hold.card_id and card.cap > 0 limit 1) standing
     where hold.status = 'waiting' and not hold.is_frozen and standing.assigned < standing.cap
     """
