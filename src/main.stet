@@ -17,6 +17,7 @@ import ./desk
 import ./expiry
 import ./holds
 import ./loans
+import ./pull_list
 import ./reports
 
 // A request saves nothing until its token has been checked again. The expiry job has no token.
@@ -32,6 +33,7 @@ fn add_routes(edit router: http.Router<Bearer>) {
   desk.add_routes(edit router)
   loans.add_routes(edit router)
   router.background(expiry.run)
+  pull_list.add_routes(edit router)
   reports.add_routes(edit router)
   router.health("/healthz", () => true)
 }

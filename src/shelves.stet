@@ -47,21 +47,29 @@ pub fn find_earmarks(
   found
 }
 
-data AvailableCopy is Row { title_id: Id<Titles>, status: CopyStatus, item: ShelvedCopy }
+pub data AvailableCopy is Row { title_id: Id<Titles>, status: CopyStatus, item: ShelvedCopy }
 
-// The copies at open branches that are shelved and not skipped, or set aside for no hold.
-fn available_copies(staff: Staff<Bearer>, scanned: Id<Copies>?) -> sql.Rows<AvailableCopy> {
+// The copies at open branches that are shelved and not skipped, or left over.
+pub fn available_copies(staff: Staff<Bearer>, scanned: Id<Copies>?) -> sql.Rows<AvailableCopy> {
+  copies = access.copies_for_staff(staff).where("""
+    (copy.status = 'shelved'
+        and (copy.id = {scanned} or copy.skipped_until is null or copy.skipped_until <= now())
+      or ({is_left_over(staff)}))
+    and (copy.id = {scanned} or copy.branch_id not in (
+      select branch.id from {access.branches()} where not branch.is_pulling))
+    """)
+  "select copy.title_id, copy.status, copy.id, copy.branch_id, copy.is_local_only from {copies}"
+}
+
+// A copy is left over if it's still set aside, for a hold that has ended.
+//
+// This looks up the one copy's hold. With `not exists`, Postgres may first read every assigned hold
+// in the library into a hash table.
+pub fn is_left_over(staff: Staff<Bearer>) -> sql.Where<Copies> {
   """
-    select copy.title_id, copy.status, copy.id, copy.branch_id, copy.is_local_only
-    from {access.copies_for_staff(staff)}
-    where (
-        copy.status = 'shelved'
-          and (copy.id = {scanned} or copy.skipped_until is null or copy.skipped_until <= now())
-        or copy.status = 'set_aside' and (
-          select hold.id from {access.holds_for_staff(staff)}
-          where hold.copy_id = copy.id and hold.status in ({assigned_statuses})) is null)
-      and (copy.id = {scanned} or copy.branch_id not in (
-        select branch.id from {access.branches()} where not branch.is_pulling))
+    copy.status = 'set_aside' and (
+      select hold.id from {access.holds_for_staff(staff)}
+      where hold.copy_id = copy.id and hold.status in ({assigned_statuses})) is null
     """
 }
 
@@ -115,135 +123,4 @@ fn fronts_of_lines(
           and line.pickup_branch_id = home.branch_id
         order by line.title_id, line.id limit home.copies) front
     """)
-}
-
-// ## The earmarks that are listed
-
-// The titles that have been read so far in one transaction, and all of their earmarks. `hold_ids`
-// also has other titles' holds that are known to have one.
-pub type Survey { titles: Set<Id<Titles>>, holders: Map<Id<Copies>, Candidate>, hold_ids: Set<Int> }
-
-pub fn Survey.new() -> Survey { Survey { titles: Set(), holders: Map(), hold_ids: Set() } }
-
-pub fn Survey.add_titles(edit self, edit tx: Tx, staff: Staff<Bearer>, title_ids: [Id<Titles>]) {
-  new_titles = Set.of(title_ids).difference(@titles)
-  for earmark in find_earmarks(edit tx, staff, new_titles.keys()) {
-    @holders[earmark.copy_id] = earmark.hold
-    @hold_ids.add(earmark.hold.id)
-  }
-
-  @titles.add_all(new_titles)
-}
-
-// Of these copies, whose titles have been added, those that are earmarked for a hold that its card
-// has room for. Each comes with that hold's id.
-pub fn Survey.listed(
-  edit self,
-  edit tx: Tx,
-  staff: Staff<Bearer>,
-  copy_ids: [Id<Copies>],
-) -> Map<Id<Copies>, Int> {
-  found = copy_ids.filter_map(copy_id => Earmark { copy_id, hold: try @holders.get(copy_id) })
-  cards = earlier_holds(edit tx, staff, found.map(earmark => earmark.hold))
-
-  // A card's earlier holds are on other titles, and its first few usually settle the matter.
-  var stride = 1
-  loop {
-    var in_doubt = List<CardHold>()
-    for _, card in cards { in_doubt.append(@holds_in_doubt(card, stride)) }
-    if in_doubt.is_empty() { break }
-    plentiful = titles_with_enough_copies(edit tx, staff, in_doubt)
-    var scarce = List<Id<Titles>>()
-    for hold in in_doubt {
-      if plentiful.has(hold.title_id) { @hold_ids.add(hold.id) } else { scarce.push(hold.title_id) }
-    }
-
-    @add_titles(edit tx, staff, scarce)
-    stride *= 2
-  }
-
-  var last_with_room = Map<Int, Int>()
-  for card_id, card in cards {
-    if @contenders(card).get(card.room - 1) is some(hold) { last_with_room[card_id] = hold.id }
-  }
-
-  var listed = Map<Id<Copies>, Int>()
-  for Earmark { copy_id, hold } in found {
-    if last_with_room.get(hold.card_id) is some(last) and hold.id > last { continue }
-    listed[copy_id] = hold.id
-  }
-
-  listed
-}
-
-// The card's holds that have an earmark, or may turn out to.
-fn Survey.contenders(self, card: CardHolds) -> List<CardHold> {
-  card.holds.filter(hold => @hold_ids.has(hold.id) or not @titles.has(hold.title_id))
-}
-
-fn Survey.is_settled(self, hold: CardHold) -> Bool {
-  @hold_ids.has(hold.id) or @titles.has(hold.title_id)
-}
-
-// The holds to look into next to learn where the card's room runs out. There are none once that's
-// known, or if it can't run out.
-fn Survey.holds_in_doubt(self, card: CardHolds, stride: Int) -> List<CardHold> {
-  holds = @contenders(card)
-  if holds.size < card.room or holds[..card.room].all(hold => @is_settled(hold)) { return [] }
-  holds.first_items(card.room * stride).filter(hold => not @is_settled(hold))
-}
-
-// Counting further back in a line saves little over working out its earmarks.
-const max_holds_counted = 50
-
-// Titles on which each of these active holds must have an earmark, since more available copies can
-// travel than there are holds ahead of it. That takes no look at anyone's card, or at most copies.
-fn titles_with_enough_copies(
-  edit tx: Tx,
-  staff: Staff<Bearer>,
-  holds: [CardHold],
-) -> Set<Id<Titles>> {
-  latest = Map.of(holds.sorted_by(hold => hold.id), hold => (hold.title_id, hold.id))
-  Set.of(tx.all<Id<Titles>>("""
-    select latest.title_id
-    from unnest({latest.keys()}::bigint[], {latest.values()}::bigint[]) latest (title_id, id)
-      cross join lateral (
-        select count(*) as holds from (
-          select 1 from {access.holds_for_staff(staff)}
-          where hold.title_id >= latest.title_id and hold.status = 'waiting'
-            and (hold.title_id, hold.id) < (latest.title_id, latest.id)
-          order by hold.title_id, hold.id limit {max_holds_counted}) front) ahead
-      cross join lateral (
-        select 1 from {available_copies(staff, none)} item
-        where item.title_id between latest.title_id and latest.title_id and not item.is_local_only
-          and ahead.holds < {max_holds_counted}
-        order by item.title_id, item.id offset ahead.holds limit 1) spare
-    """))
-}
-
-data CardHold is Row { id: Int, card_id: Int, title_id: Id<Titles> }
-data CardHolds { room: Int, holds: List<CardHold> = [] }
-
-// For each card that has any of these holds, its unfrozen waiting holds from before the latest of
-// them, earliest first.
-fn earlier_holds(edit tx: Tx, staff: Staff<Bearer>, holds: [Candidate]) -> Map<Int, CardHolds> {
-  var cards = Map<Int, CardHolds>(), latest = Map<Int, Int>()
-  if holds.is_empty() { return cards }
-  for hold in holds.sorted_by(hold => hold.id) {
-    cards[hold.card_id] = CardHolds { room: hold.cap - hold.assigned }
-    latest[hold.card_id] = hold.id
-  }
-
-  rows = tx.all<CardHold>("""
-    select earlier.*
-    from unnest({latest.keys()}::bigint[], {latest.values()}::bigint[]) latest (card_id, id)
-      cross join lateral (
-        select hold.id, hold.card_id, hold.title_id from {access.holds_for_staff(staff)}
-        where hold.card_id = latest.card_id and hold.id < latest.id
-          and hold.status = 'waiting' and not hold.is_frozen
-        offset 0) earlier
-    order by earlier.id
-    """)
-  for hold in rows { cards[hold.card_id].holds.push(hold) }
-  cards
 }
