@@ -7,8 +7,8 @@ fn hold_at(branch: Int) -> Candidate {
   Candidate { id: 1, card_id: 1, pickup_branch_id, is_frozen: false, assigned: 0, cap: 1 }
 }
 
-fn copy_at(branch: Int, is_local_only: Bool = false) -> ShelvedCopy {
-  ShelvedCopy { id: Id<Copies>(1), branch_id: Id<Branches>(branch), is_local_only }
+fn copy_at(branch: Int, is_local_only: Bool = false) -> AvailableCopy {
+  AvailableCopy { id: Id<Copies>(1), branch_id: Id<Branches>(branch), is_local_only }
 }
 
 test "a hold prefers a local-only copy at its branch, then another there, then the first other" {

@@ -26,8 +26,8 @@ data Pull is Json, Row {
   hold_id: Int?,       // The hold that a shelved copy is earmarked for.
 }
 
-// The copies to fetch and check in: those set aside for a hold that has since ended, and those on
-// the open shelves that are earmarked for a hold that its card has room for.
+// Lists the copies that are left over from holds that have ended, and those on the open shelves
+// that are earmarked for a hold that its card has room for.
 fn pull_list(
   staff: Staff<Bearer>,
   edit tx: Tx,
@@ -48,7 +48,9 @@ fn pull_list(
 // A branch with little to pull takes longer strides.
 const copies_in_first_read = 130
 const max_copies_per_read = 1000
-const spare_pulls = 15
+
+// A read aims this far past the end of the page, so that it seldom falls just short.
+const extra_pulls = 15
 
 // Goes along the shelves from where the page starts, until it has more copies than the page holds.
 // It reads a title's line once, however many copies that has. A single statement can be relied on
@@ -59,13 +61,12 @@ fn find_pulls(
   branch_id: Id<Branches>,
   page: PageRequest,
 ) -> Map<Id<Copies>, Int?> {
-  var pulls = Map<Id<Copies>, Int?>(), survey = Survey.new(), seen = 0
+  var pulls = Map<Id<Copies>, Int?>(), survey = Survey {}, seen = 0
   var stretch = PageRequest { after: page.after, limit: copies_in_first_read }
   loop {
-    shelf = tx.page<FreeCopy>(free_copies(staff, branch_id), "copy_id", stretch)
+    shelf = tx.page<PossiblePull>(possible_pulls(staff, branch_id), "copy_id", stretch)
     shelved = shelf.items.filter(item => item.status == :shelved)
-    survey.add_titles(edit tx, staff, shelved.map(item => item.title_id))
-    hold_ids = survey.listed(edit tx, staff, shelved.map(item => item.copy_id))
+    hold_ids = survey.listed(edit tx, staff, shelved)
     for item in shelf.items {
       hold_id = hold_ids.get(item.copy_id)
       if item.status == :set_aside or hold_id is not none { pulls[item.copy_id] = hold_id }
@@ -75,17 +76,17 @@ fn find_pulls(
 
     // Each copy's earmark takes work, so read little more than should fill the page at this rate.
     seen += shelf.items.size
-    enough = (page.limit + spare_pulls - pulls.size) * seen / (pulls.size + 1)
+    enough = (page.limit + extra_pulls - pulls.size) * seen / (pulls.size + 1)
     limit = min(enough, min(2 * stretch.limit, max_copies_per_read))
     stretch = PageRequest { after: shelf.next, limit }
   }
 }
 
-data FreeCopy is Row { copy_id: Id<Copies>, title_id: Id<Titles>, status: CopyStatus }
+data PossiblePull is Row { copy_id: Id<Copies>, title_id: Id<Titles>, status: CopyStatus }
 
-// A branch's copies that are left over, or are shelved while it's pulling and their
-// title has a line. `shelves.fronts_of_lines` says why this has `between`.
-fn free_copies(staff: Staff<Bearer>, branch_id: Id<Branches>) -> sql.Rows<FreeCopy> {
+// A branch's copies that are left over, or are shelved while it's pulling and their title has a
+// line. `shelves.fronts_of_lines` says why this has `between`.
+fn possible_pulls(staff: Staff<Bearer>, branch_id: Id<Branches>) -> sql.Rows<PossiblePull> {
   copies = access.copies_for_staff(staff).where("""
     copy.branch_id = {branch_id} and (
       ({shelves.is_left_over(staff)})
@@ -99,55 +100,41 @@ fn free_copies(staff: Staff<Bearer>, branch_id: Id<Branches>) -> sql.Rows<FreeCo
 }
 
 // ## Which earmarks a card has room for
+//
+// A card's room is its cap less its assigned copies, and goes to its earliest earmarks, at
+// whichever branches. So an earmark is listed unless that many of the card's earlier holds have one
+// too. Those holds are on other titles, and working out all of their earmarks would be slow. A
+// Survey learns just enough:
+//
+// 1. It reads the card's earlier holds. If they're fewer than its room, that can't run out.
+// 2. Otherwise it takes the first few, and counts their titles' copies and the holds ahead of them.
+//    That's cheap, and often shows that a hold must have an earmark.
+// 3. Where it doesn't, it works out all of that title's earmarks.
+// 4. It repeats steps 2 and 3, going twice as far each time, until it knows which hold takes the
+//    last of the room, or too few are left to fill it.
 
-// The titles that have been read so far in one transaction, and all of their earmarks. `hold_ids`
-// also has other titles' holds that are known to have one.
-type Survey { titles: Set<Id<Titles>>, holders: Map<Id<Copies>, Candidate>, hold_ids: Set<Int> }
-
-fn Survey.new() -> Survey { Survey { titles: Set(), holders: Map(), hold_ids: Set() } }
-
-fn Survey.add_titles(edit self, edit tx: Tx, staff: Staff<Bearer>, title_ids: [Id<Titles>]) {
-  new_titles = Set.of(title_ids).difference(@titles)
-  for earmark in shelves.find_earmarks(edit tx, staff, new_titles.keys()) {
-    @holders[earmark.copy_id] = earmark.hold
-    @hold_ids.add(earmark.hold.id)
-  }
-
-  @titles.add_all(new_titles)
+// What one transaction has learned so far.
+type Survey {
+  titles: Set<Id<Titles>> = Set(),              // Those whose earmarks have all been worked out.
+  holders: Map<Id<Copies>, Candidate> = Map(),  // The hold for each earmarked copy of those titles.
+  holds_with_earmarks: Set<Int> = Set(),        // Those holds, and the ones that counting found.
 }
 
-// Of these copies, whose titles have been added, those that are earmarked for a hold that its card
-// has room for. Each comes with that hold's id.
+// Of these shelved copies, those that are earmarked for a hold that its card has room for. Each
+// comes with that hold's id.
 fn Survey.listed(
   edit self,
   edit tx: Tx,
   staff: Staff<Bearer>,
-  copy_ids: [Id<Copies>],
+  shelved: [PossiblePull],
 ) -> Map<Id<Copies>, Int> {
-  found = copy_ids.filter_map(copy_id => Earmark { copy_id, hold: try @holders.get(copy_id) })
-  cards = earlier_holds(edit tx, staff, found.map(earmark => earmark.hold))
+  @add_titles(edit tx, staff, shelved.map(item => item.title_id))
+  found = shelved.filter_map(item => Earmark {
+    copy_id: item.copy_id,
+    hold: try @holders.get(item.copy_id),
+  })
 
-  // A card's earlier holds are on other titles, and its first few usually settle the matter.
-  var stride = 1
-  loop {
-    var in_doubt = List<CardHold>()
-    for _, card in cards { in_doubt.append(@holds_in_doubt(card, stride)) }
-    if in_doubt.is_empty() { break }
-    plentiful = titles_with_enough_copies(edit tx, staff, in_doubt)
-    var scarce = List<Id<Titles>>()
-    for hold in in_doubt {
-      if plentiful.has(hold.title_id) { @hold_ids.add(hold.id) } else { scarce.push(hold.title_id) }
-    }
-
-    @add_titles(edit tx, staff, scarce)
-    stride *= 2
-  }
-
-  var last_with_room = Map<Int, Int>()
-  for card_id, card in cards {
-    if @contenders(card).get(card.room - 1) is some(hold) { last_with_room[card_id] = hold.id }
-  }
-
+  last_with_room = @last_holds_with_room(edit tx, staff, found.map(earmark => earmark.hold))
   var listed = Map<Id<Copies>, Int>()
   for Earmark { copy_id, hold } in found {
     if last_with_room.get(hold.card_id) is some(last) and hold.id > last { continue }
@@ -157,13 +144,30 @@ fn Survey.listed(
   listed
 }
 
-// The card's holds that have an earmark, or may turn out to.
-fn Survey.contenders(self, card: CardHolds) -> List<CardHold> {
-  card.holds.filter(hold => @hold_ids.has(hold.id) or not @titles.has(hold.title_id))
-}
+// Takes the four steps above. For each card whose room runs out before the latest of these holds,
+// returns the id of the hold that takes the last of it.
+fn Survey.last_holds_with_room(
+  edit self,
+  edit tx: Tx,
+  staff: Staff<Bearer>,
+  holds: [Candidate],
+) -> Map<Int, Int> {
+  cards = earlier_holds(edit tx, staff, holds)
+  var stride = 1
+  loop {
+    var in_doubt = List<CardHold>()
+    for _, card in cards { in_doubt.append(@holds_in_doubt(card, stride)) }
+    if in_doubt.is_empty() { break }
+    @settle(edit tx, staff, in_doubt)
+    stride *= 2
+  }
 
-fn Survey.is_settled(self, hold: CardHold) -> Bool {
-  @hold_ids.has(hold.id) or @titles.has(hold.title_id)
+  var last_with_room = Map<Int, Int>()
+  for card_id, card in cards {
+    if @contenders(card).get(card.room - 1) is some(hold) { last_with_room[card_id] = hold.id }
+  }
+
+  last_with_room
 }
 
 // The holds to look into next to learn where the card's room runs out. There are none once that's
@@ -172,6 +176,40 @@ fn Survey.holds_in_doubt(self, card: CardHolds, stride: Int) -> List<CardHold> {
   holds = @contenders(card)
   if holds.size < card.room or holds[..card.room].all(hold => @is_settled(hold)) { return [] }
   holds.first_items(card.room * stride).filter(hold => not @is_settled(hold))
+}
+
+// The card's holds that have an earmark, or may turn out to.
+fn Survey.contenders(self, card: CardHolds) -> List<CardHold> {
+  card.holds.filter(hold => @holds_with_earmarks.has(hold.id) or not @titles.has(hold.title_id))
+}
+
+fn Survey.is_settled(self, hold: CardHold) -> Bool {
+  @holds_with_earmarks.has(hold.id) or @titles.has(hold.title_id)
+}
+
+// Learns whether each of these holds has an earmark.
+fn Survey.settle(edit self, edit tx: Tx, staff: Staff<Bearer>, holds: [CardHold]) {
+  plentiful = titles_with_enough_copies(edit tx, staff, holds)
+  var scarce = List<Id<Titles>>()
+  for hold in holds {
+    if plentiful.has(hold.title_id) {
+      @holds_with_earmarks.add(hold.id)
+    } else {
+      scarce.push(hold.title_id)
+    }
+  }
+
+  @add_titles(edit tx, staff, scarce)
+}
+
+fn Survey.add_titles(edit self, edit tx: Tx, staff: Staff<Bearer>, title_ids: [Id<Titles>]) {
+  new_titles = Set.of(title_ids).difference(@titles)
+  for earmark in shelves.find_earmarks(edit tx, staff, new_titles.keys()) {
+    @holders[earmark.copy_id] = earmark.hold
+    @holds_with_earmarks.add(earmark.hold.id)
+  }
+
+  @titles.add_all(new_titles)
 }
 
 // Counting further back in a line saves little over working out its earmarks.
@@ -198,7 +236,7 @@ fn titles_with_enough_copies(
         select 1 from {shelves.available_copies(staff, none)} item
         where item.title_id between latest.title_id and latest.title_id and not item.is_local_only
           and ahead.holds < {max_holds_counted}
-        order by item.title_id, item.id offset ahead.holds limit 1) spare
+        order by item.title_id, item.id offset ahead.holds limit 1) enough
     """))
 }
 
@@ -207,6 +245,9 @@ data CardHolds { room: Int, holds: List<CardHold> = [] }
 
 // For each card that has any of these holds, its unfrozen waiting holds from before the latest of
 // them, earliest first.
+//
+// `offset 0` keeps Postgres from merging the subquery into a join, for which it might read every
+// waiting hold in the library. This way it always looks up each card's own.
 fn earlier_holds(edit tx: Tx, staff: Staff<Bearer>, holds: [Candidate]) -> Map<Int, CardHolds> {
   var cards = Map<Int, CardHolds>(), latest = Map<Int, Int>()
   if holds.is_empty() { return cards }

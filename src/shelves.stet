@@ -6,11 +6,9 @@ import server/http { Staff }
 import server/row_ids { Id }
 import ./access { Bearer, Branches, Copies, Titles }
 import ./catalog { CopyStatus }
-import ./earmarks { ShelvedCopy }
+import ./earmarks { AvailableCopy }
 import ./holds { assigned_statuses }
 import ./queue { Candidate }
-
-// ## A title's earmarks
 
 pub data Earmark { copy_id: Id<Copies>, hold: Candidate }
 
@@ -26,7 +24,7 @@ pub fn find_earmarks(
   // Postgres guesses that every copy's hold is looked up, and that each limit on a line is large.
   // It would take 0.4 s to compile what runs in 5 ms.
   _ = tx.one<Text>("select set_config('jit', 'off', true)")
-  available = tx.all<AvailableCopy>(
+  available = tx.all<CopyOfTitle>(
     "select * from {available_copies(staff, scanned)} item where item.title_id = any({title_ids})"
   )
   by_title = available.group_by(row => row.title_id)
@@ -47,10 +45,10 @@ pub fn find_earmarks(
   found
 }
 
-pub data AvailableCopy is Row { title_id: Id<Titles>, status: CopyStatus, item: ShelvedCopy }
+pub data CopyOfTitle is Row { title_id: Id<Titles>, status: CopyStatus, item: AvailableCopy }
 
 // The copies at open branches that are shelved and not skipped, or left over.
-pub fn available_copies(staff: Staff<Bearer>, scanned: Id<Copies>?) -> sql.Rows<AvailableCopy> {
+pub fn available_copies(staff: Staff<Bearer>, scanned: Id<Copies>?) -> sql.Rows<CopyOfTitle> {
   copies = access.copies_for_staff(staff).where("""
     (copy.status = 'shelved'
         and (copy.id = {scanned} or copy.skipped_until is null or copy.skipped_until <= now())
@@ -84,7 +82,7 @@ data HoldInLine is Row { title_id: Id<Titles>, hold: Candidate }
 fn fronts_of_lines(
   edit tx: Tx,
   staff: Staff<Bearer>,
-  available: [AvailableCopy],
+  available: [CopyOfTitle],
 ) -> List<HoldInLine> {
   if available.is_empty() { return [] }
   var copies = Map<Id<Titles>, Int>(), local_copies = Map<(Id<Titles>, Id<Branches>), Int>()
@@ -93,6 +91,9 @@ fn fronts_of_lines(
     if row.item.is_local_only { local_copies.increment((row.title_id, row.item.branch_id)) }
   }
 
+  // `limit 1` keeps Postgres from merging the subquery into the join, where it would count a card's
+  // copies once to test them and again to return them. `card.cap > 0` changes no answer, but saves
+  // that count for a card that can have nothing.
   (holds, cards) = (access.holds_for_staff(staff), access.cards_for_staff(staff))
   active: sql.Rows<HoldInLine> = """
     select hold.title_id, hold.id, hold.card_id, hold.pickup_branch_id, hold.is_frozen,
