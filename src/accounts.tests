@@ -1,12 +1,12 @@
 import tasks
 import server/scenarios { TestClient, anonymous, kill, start, wait }
-import server/test_db
 import ./access { Role }
 import ./overlap
 import ./scene {
-  add_person, admin, central, emma, make_copy, make_title, set_cap, with_library, with_server,
-  with_token, refusal, with_upgraded_server,
+  add_person, admin, all_rows, central, emma, make_copy, make_title, refusal, set_cap, with_library,
+  with_server, with_token, with_upgraded_server,
 }
+import ./database
 
 with scenarios
 
@@ -138,7 +138,7 @@ const issued_tokens: Sql = """
   """
 
 test "an upgrade ends the token that the first administrator was issued, and no other" {
-  with_upgraded_server(23, issued_tokens, () => {
+  with_upgraded_server(database.before_hold_limits, issued_tokens, () => {
     [first, ada, dee] = ["1", "2", "3"].map(id => with_token(id, id.repeat(64))) else panic("three")
     expect first.get("/accounts").status() == 401
     expect first.post("/accounts", `{"name":"mal","role":"admin"}`).status() == 401
@@ -201,15 +201,6 @@ const writes: List<(Role, Text, Text, Text)> = [
   (:admin, "POST", "/accounts/2/token", `{}`),
   (:admin, "PUT", "/cards/3", `{"cap":9}`),
 ]
-
-fn all_rows() -> List<List<Text?>> {
-  test_db.rows("""
-    select account::text from account union all select card::text from card
-    union all select branch::text from branch union all select title::text from title
-    union all select copy::text from copy union all select hold::text from hold
-    order by 1
-    """)
-}
 
 test "a write saves nothing once its token has been replaced, and otherwise does however slow it is" {
   ((role, method, path, body), is_replaced) = (each(writes), each(true, false))

@@ -5,6 +5,7 @@ import ./scene {
   add_person, admin, central, emma, make_copy, make_patron, make_title, north, refusal, set_cap,
   set_terms, with_library, with_server, with_upgraded_server,
 }
+import ./database
 
 with scenarios
 
@@ -123,7 +124,7 @@ const card_with_60_holds: Sql = """
   """
 
 test "an upgrade gives a card a hold limit of 50, and leaves it all of its holds" {
-  with_upgraded_server(23, card_with_60_holds, () => {
+  with_upgraded_server(database.before_hold_limits, card_with_60_holds, () => {
     expect admin().get("/cards/1").int_at("hold_limit") == 50
     expect admin().get("/holds?status=waiting").int_at("items.size") == 60
     expect admin().patch("/holds/60", `{"is_frozen":true}`).status() == 200

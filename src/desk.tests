@@ -5,6 +5,7 @@ import ./scene {
   admin, central, emma, make_copy, make_patron, make_title, north, refusal, set_cap, south,
   make_emmas, set_pulling, set_terms, add_person, with_upgraded_server, with_library,
 }
+import ./database
 
 with scenarios
 
@@ -461,7 +462,7 @@ const five_copies_and_two_holds: Sql = """
   """
 
 test "after the upgrade, simultaneous walk-ins get just the spare copies" {
-  with_upgraded_server(28, five_copies_and_two_holds, () => {
+  with_upgraded_server(database.before_earmarks, five_copies_and_two_holds, () => {
     dee = add_person("dee", :desk)
     for at in 0..3 {
       expect admin().get("/branches").json_at("items.{at}.is_pulling") == "true"

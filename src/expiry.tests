@@ -1,9 +1,10 @@
 import sql
-import server/scenarios { becomes_true, consistently, day, kill, move_clock, start, wait }
+import server/scenarios { becomes_true, consistently, day, kill, move_clock, start }
 import ./scene {
-  admin, central, emma, make_copy, make_emmas, make_patron, north, refusal, set_pulling, south,
-  with_library, with_upgraded_server,
+  central, emma, first_admin, make_copy, make_emmas, make_patron, north, pass, refusal, set_pulling,
+  south, with_library, with_upgraded_server,
 }
+import ./database
 
 with scenarios
 
@@ -66,12 +67,6 @@ test "a set-aside copy that turns up at another branch is sent back, and gets a 
 }
 
 // ## Closed branches
-
-// Also lets the expiry job catch up.
-fn pass(time: Duration) {
-  move_clock(time - 3s)
-  wait(3s)
-}
 
 test "a hold doesn't expire while its branch is closed, and then has as long left as it had" {
   with_library(dee => {
@@ -191,8 +186,8 @@ const ready_at_closed_and_open_branches: Sql = """
   """
 
 test "a branch that's closed at the upgrade counts as closed from then" {
-  with_upgraded_server(33, ready_at_closed_and_open_branches, () => {
-    staff = scene.Person { id: 1, client: admin() }
+  with_upgraded_server(database.before_closings, ready_at_closed_and_open_branches, () => {
+    staff = first_admin()
     pass(day * 5)
     expect staff.status_of(1) == "ready" and staff.status_of(2) == "expired"
     expect set_pulling(south, true).status() == 200

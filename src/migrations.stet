@@ -2,212 +2,222 @@
 // been replaced, so read database.stet for the tables and rules as they are today.
 part of database
 
+// Each of these three lists is the steps that an older build had. Tests upgrade from them.
+pub const before_hold_limits: List<db.Step> = [
+  // Another app has another id, so neither starts on the other's database.
+  db.app_id("40e48d780490d563"),
+  idempotency_sql.create_table,
+  db.step(
+    "create_account",
+    """
+      create table account (
+        id bigserial primary key,
+        name text not null,
+        role text not null check (role in ('patron', 'desk', 'admin')),
+        token_hash bytea unique);
+      insert into account (name, role) values ('admin', 'admin')
+      """,
+  ),
+  db.step(
+    "create_catalog",
+    """
+      create table branch (id bigserial primary key, name text not null unique);
+      create table title (id bigserial primary key, name text not null);
+      create table copy (
+        id bigserial primary key,
+        barcode text not null unique,
+        title_id bigint not null references title,
+        home_branch_id bigint not null references branch,
+        is_local_only boolean not null,
+        status text not null
+          check (status in ('shelved', 'in_transit', 'set_aside', 'on_loan', 'lost')),
+        branch_id bigint not null references branch,
+        constraint copy_by_title unique (title_id, id),
+        constraint local_copy_stays_home check (not is_local_only or branch_id = home_branch_id))
+      """,
+  ),
+  db.step(
+    "create_card",
+    """
+      create table card (
+        id bigint primary key references account,
+        cap bigint not null check (cap >= 0))
+      """,
+  ),
+  db.step(
+    "create_hold",
+    """
+      create table hold (
+        id bigserial primary key,
+        card_id bigint not null references card,
+        title_id bigint not null references title,
+        pickup_branch_id bigint not null references branch,
+        status text not null default 'waiting' check (status in
+          ('waiting', 'in_transit', 'ready', 'collected', 'canceled', 'expired')),
+        is_frozen boolean not null default false,
+        copy_id bigint,
+        placed_at timestamptz not null default now(),
+        collect_by timestamptz,
+        constraint copy_is_of_title foreign key (title_id, copy_id) references copy (title_id, id),
+        constraint frozen_hold_waits check (not is_frozen or status = 'waiting'),
+        constraint filled_hold_has_copy
+          check (status = 'canceled' or (status = 'waiting') = (copy_id is null)));
+      create unique index one_open_hold on hold (card_id, title_id)
+        where status in ('waiting', 'in_transit', 'ready');
+      create index hold_by_card on hold (card_id, id);
+      create index hold_by_title on hold (title_id, id)
+      """,
+  ),
+  db.step(
+    "index_lines_and_assigned_holds",
+    """
+      create index hold_line on hold (title_id, id) where status = 'waiting';
+      create index assigned_by_card on hold (card_id) where status in ('in_transit', 'ready');
+      create unique index one_hold_per_copy on hold (copy_id)
+        where status in ('in_transit', 'ready')
+      """,
+  ),
+  db_rules.on_update(
+    "hold_keeps_its_place",
+    "hold",
+    "new.id = old.id and new.card_id = old.card_id and new.title_id = old.title_id",
+  ),
+  db_rules.on_update(
+    "hold_is_filled_once",
+    "hold",
+    """
+      old.status in ('waiting', 'in_transit', 'ready')
+        and (old.copy_id is null or new.copy_id is null or new.copy_id = old.copy_id)
+      """,
+  ),
+  db_rules.on_update(
+    "card_stays_within_cap",
+    "hold",
+    """
+      old.status <> 'waiting' or new.status not in ('in_transit', 'ready')
+        or (select cap from card where card.id = new.card_id) >= (
+          select count(*) from hold other
+          where other.card_id = new.card_id and other.status in ('in_transit', 'ready'))
+      """,
+  ),
+  jobs_sql.create_calls_table,
+  db.step(
+    "index_pickup_deadlines",
+    """
+      alter table hold add constraint only_ready_hold_has_deadline
+        check ((status = 'ready') = (collect_by is not null));
+      create index hold_by_deadline on hold (collect_by, id) where collect_by is not null
+      """,
+  ),
+  db.step(
+    "index_shelves",
+    "create index copy_on_shelf on copy (branch_id, id) where status in ('shelved', 'set_aside')",
+  ),
+  db.step(
+    "index_demand",
+    """
+      create index waiting_at_branch on hold (pickup_branch_id, title_id)
+        where status = 'waiting' and not is_frozen
+      """,
+  ),
+  db.step(
+    "index_holds_by_copy",
+    "create index concurrently if not exists hold_by_copy on hold (copy_id) where copy_id is not null",
+  ),
+  db_rules.always(
+    "assigned_copy_is_with_its_hold",
+    "hold",
+    """
+      hold.status not in ('in_transit', 'ready') or exists (
+        select 1 from copy
+        where copy.id = hold.copy_id and copy.branch_id = hold.pickup_branch_id
+          and copy.status = case hold.status when 'ready' then 'set_aside' else 'in_transit' end)
+      """,
+  ),
+  db.step("keep_the_line", keep_the_line),
+  db_rules.on_insert("new_hold_waits", "hold", "new.status = 'waiting'"),
+  db_rules.on_delete(
+    "open_hold_is_kept",
+    "hold",
+    "old.status in ('collected', 'canceled', 'expired')",
+  ),
+  db_rules.on_update(
+    "only_ready_hold_expires",
+    "hold",
+    "new.status <> 'expired' or old.status = 'ready'",
+  ),
+  db.step("account_for_copies", account_for_copies),
+  db.step(
+    "time_holds_as_they_join_the_line",
+    "alter table hold alter column placed_at set default clock_timestamp()",
+  ),
+  // `lend_spare_copies` replaced this trigger again.
+  db.step(
+    "verify_unmoved_copies",
+    """
+      drop trigger verify_free_copy on copy;
+      create constraint trigger verify_free_copy after update of status, branch_id on copy
+        initially deferred for each row when (new.status <> 'lost')
+        execute function verify_free_copy()
+      """,
+  ),
+]
+
+pub const before_earmarks: List<db.Step> = before_hold_limits + [
+  db.step(
+    "end_first_admins_token",
+    """
+      update account set token_hash = null where id = 1;
+      alter table account add constraint first_admin_has_no_token
+        check (id <> 1 or token_hash is null)
+      """,
+  ),
+  db.step(
+    "add_hold_limit",
+    "alter table card add column hold_limit bigint not null default 50 check (hold_limit >= 0)",
+  ),
+  db_rules.on_insert(
+    "card_stays_within_hold_limit",
+    "hold",
+    """
+      (select hold_limit from card where card.id = new.card_id) >= (
+        select count(*) from hold other
+        where other.card_id = new.card_id and other.status in ('waiting', 'in_transit', 'ready'))
+      """,
+  ),
+  db.step("record_sendings", record_sendings),
+  db.step(
+    "index_transits",
+    """
+      create index concurrently if not exists copy_in_transit on copy (branch_id, sent_at, id)
+        where status = 'in_transit'
+      """,
+  ),
+]
+
+pub const before_closings: List<db.Step> = before_earmarks + [
+  db.step(
+    "index_lines_by_branch",
+    """
+      create index concurrently if not exists line_at_branch
+        on hold (pickup_branch_id, title_id, id) where status = 'waiting' and not is_frozen
+      """,
+  ),
+  db.step("drop_demand_index", "drop index concurrently if exists waiting_at_branch"),
+  db.step("add_skips", "alter table copy add column skipped_until timestamptz"),
+  db.step(
+    "add_is_pulling",
+    "alter table branch add column is_pulling boolean not null default true",
+  ),
+  db.step("lend_spare_copies", lend_spare_copies),
+]
+
 pub type Migrations {}
 
 // At startup the server runs any of these that it hasn't run before. To change a table, add a step
 // at the end, and never edit one that has run. Then make the same change in database.stet.
 pub Migrations is db.Schema {
-  steps = [
-    // Another app has another id, so neither starts on the other's database.
-    db.app_id("40e48d780490d563"),
-    idempotency_sql.create_table,
-    db.step(
-      "create_account",
-      """
-        create table account (
-          id bigserial primary key,
-          name text not null,
-          role text not null check (role in ('patron', 'desk', 'admin')),
-          token_hash bytea unique);
-        insert into account (name, role) values ('admin', 'admin')
-        """,
-    ),
-    db.step(
-      "create_catalog",
-      """
-        create table branch (id bigserial primary key, name text not null unique);
-        create table title (id bigserial primary key, name text not null);
-        create table copy (
-          id bigserial primary key,
-          barcode text not null unique,
-          title_id bigint not null references title,
-          home_branch_id bigint not null references branch,
-          is_local_only boolean not null,
-          status text not null
-            check (status in ('shelved', 'in_transit', 'set_aside', 'on_loan', 'lost')),
-          branch_id bigint not null references branch,
-          constraint copy_by_title unique (title_id, id),
-          constraint local_copy_stays_home check (not is_local_only or branch_id = home_branch_id))
-        """,
-    ),
-    db.step(
-      "create_card",
-      """
-        create table card (
-          id bigint primary key references account,
-          cap bigint not null check (cap >= 0))
-        """,
-    ),
-    db.step(
-      "create_hold",
-      """
-        create table hold (
-          id bigserial primary key,
-          card_id bigint not null references card,
-          title_id bigint not null references title,
-          pickup_branch_id bigint not null references branch,
-          status text not null default 'waiting' check (status in
-            ('waiting', 'in_transit', 'ready', 'collected', 'canceled', 'expired')),
-          is_frozen boolean not null default false,
-          copy_id bigint,
-          placed_at timestamptz not null default now(),
-          collect_by timestamptz,
-          constraint copy_is_of_title foreign key (title_id, copy_id) references copy (title_id, id),
-          constraint frozen_hold_waits check (not is_frozen or status = 'waiting'),
-          constraint filled_hold_has_copy
-            check (status = 'canceled' or (status = 'waiting') = (copy_id is null)));
-        create unique index one_open_hold on hold (card_id, title_id)
-          where status in ('waiting', 'in_transit', 'ready');
-        create index hold_by_card on hold (card_id, id);
-        create index hold_by_title on hold (title_id, id)
-        """,
-    ),
-    db.step(
-      "index_lines_and_assigned_holds",
-      """
-        create index hold_line on hold (title_id, id) where status = 'waiting';
-        create index assigned_by_card on hold (card_id) where status in ('in_transit', 'ready');
-        create unique index one_hold_per_copy on hold (copy_id)
-          where status in ('in_transit', 'ready')
-        """,
-    ),
-    db_rules.on_update(
-      "hold_keeps_its_place",
-      "hold",
-      "new.id = old.id and new.card_id = old.card_id and new.title_id = old.title_id",
-    ),
-    db_rules.on_update(
-      "hold_is_filled_once",
-      "hold",
-      """
-        old.status in ('waiting', 'in_transit', 'ready')
-          and (old.copy_id is null or new.copy_id is null or new.copy_id = old.copy_id)
-        """,
-    ),
-    db_rules.on_update(
-      "card_stays_within_cap",
-      "hold",
-      """
-        old.status <> 'waiting' or new.status not in ('in_transit', 'ready')
-          or (select cap from card where card.id = new.card_id) >= (
-            select count(*) from hold other
-            where other.card_id = new.card_id and other.status in ('in_transit', 'ready'))
-        """,
-    ),
-    jobs_sql.create_calls_table,
-    db.step(
-      "index_pickup_deadlines",
-      """
-        alter table hold add constraint only_ready_hold_has_deadline
-          check ((status = 'ready') = (collect_by is not null));
-        create index hold_by_deadline on hold (collect_by, id) where collect_by is not null
-        """,
-    ),
-    db.step(
-      "index_shelves",
-      "create index copy_on_shelf on copy (branch_id, id) where status in ('shelved', 'set_aside')",
-    ),
-    db.step(
-      "index_demand",
-      """
-        create index waiting_at_branch on hold (pickup_branch_id, title_id)
-          where status = 'waiting' and not is_frozen
-        """,
-    ),
-    db.step(
-      "index_holds_by_copy",
-      "create index concurrently if not exists hold_by_copy on hold (copy_id) where copy_id is not null",
-    ),
-    db_rules.always(
-      "assigned_copy_is_with_its_hold",
-      "hold",
-      """
-        hold.status not in ('in_transit', 'ready') or exists (
-          select 1 from copy
-          where copy.id = hold.copy_id and copy.branch_id = hold.pickup_branch_id
-            and copy.status = case hold.status when 'ready' then 'set_aside' else 'in_transit' end)
-        """,
-    ),
-    db.step("keep_the_line", keep_the_line),
-    db_rules.on_insert("new_hold_waits", "hold", "new.status = 'waiting'"),
-    db_rules.on_delete(
-      "open_hold_is_kept",
-      "hold",
-      "old.status in ('collected', 'canceled', 'expired')",
-    ),
-    db_rules.on_update(
-      "only_ready_hold_expires",
-      "hold",
-      "new.status <> 'expired' or old.status = 'ready'",
-    ),
-    db.step("account_for_copies", account_for_copies),
-    db.step(
-      "time_holds_as_they_join_the_line",
-      "alter table hold alter column placed_at set default clock_timestamp()",
-    ),
-    // `lend_spare_copies` replaced this trigger again.
-    db.step(
-      "verify_unmoved_copies",
-      """
-        drop trigger verify_free_copy on copy;
-        create constraint trigger verify_free_copy after update of status, branch_id on copy
-          initially deferred for each row when (new.status <> 'lost')
-          execute function verify_free_copy()
-        """,
-    ),
-    db.step(
-      "end_first_admins_token",
-      """
-        update account set token_hash = null where id = 1;
-        alter table account add constraint first_admin_has_no_token
-          check (id <> 1 or token_hash is null)
-        """,
-    ),
-    db.step(
-      "add_hold_limit",
-      "alter table card add column hold_limit bigint not null default 50 check (hold_limit >= 0)",
-    ),
-    db_rules.on_insert(
-      "card_stays_within_hold_limit",
-      "hold",
-      """
-        (select hold_limit from card where card.id = new.card_id) >= (
-          select count(*) from hold other
-          where other.card_id = new.card_id and other.status in ('waiting', 'in_transit', 'ready'))
-        """,
-    ),
-    db.step("record_sendings", record_sendings),
-    db.step(
-      "index_transits",
-      """
-        create index concurrently if not exists copy_in_transit on copy (branch_id, sent_at, id)
-          where status = 'in_transit'
-        """,
-    ),
-    db.step(
-      "index_lines_by_branch",
-      """
-        create index concurrently if not exists line_at_branch
-          on hold (pickup_branch_id, title_id, id) where status = 'waiting' and not is_frozen
-        """,
-    ),
-    db.step("drop_demand_index", "drop index concurrently if exists waiting_at_branch"),
-    db.step("add_skips", "alter table copy add column skipped_until timestamptz"),
-    db.step(
-      "add_is_pulling",
-      "alter table branch add column is_pulling boolean not null default true",
-    ),
-    db.step("lend_spare_copies", lend_spare_copies),
+  steps = before_closings + [
     db.step("verify_expiries", verify_expiries),
     db.step("add_expires_at", add_expires_at),
     db.step(

@@ -1,9 +1,9 @@
 // Compares the server with a plain model of the library, which shares no code with it.
 import json
-import server/scenarios { day, move_clock, wait }
+import server/scenarios { day }
 import server/test_db
 import ./scene {
-  Person, branch_names, make_copy, make_patron, make_title, refusal, set_cap, set_pulling,
+  Person, branch_names, make_copy, make_patron, make_title, pass, refusal, set_cap, set_pulling,
   set_terms, with_library,
 }
 
@@ -320,8 +320,7 @@ pub fn Model.send(self, step: Step, people: People) -> Text {
     :skip(book) => dee.skip("{book}")
     :change_pulling(branch, is_pulling) => set_pulling(branch, is_pulling)
     :pass_four_days => {
-      move_clock(day * 4)
-      wait(3s)
+      pass(day * 4)
       return "200"
     }
   }

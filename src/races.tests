@@ -1,9 +1,9 @@
 // Requests that overlap at the worst moment. desk.tests has others, in orders that are simulated.
 import tasks
-import server/scenarios { wait }
+import server/scenarios { start, wait }
 import ./model { Book, Model, Step }
 import ./overlap { Pause }
-import ./scene { central, emma, make_copy, make_patron, north, south, with_library }
+import ./scene { central, emma, expiry_lag, make_copy, make_patron, north, south, with_library }
 
 with scenarios
 
@@ -90,7 +90,7 @@ fn race(start: Start, pause: Pause, first: Step, second: Step) {
     people = before.set_up(dee)
     for step in steps_to(start) { before.take_step(step, people) }
     (a, b) = overlap.run(pause, () => before.send(first, people), () => before.send(second, people))
-    wait(3s)  // An expiry that lost the race is tried again.
+    wait(expiry_lag)  // An expiry that lost the race is tried again.
 
     var in_order = copy before, reversed = copy before
     (a1, b1) = (in_order.apply(first), in_order.apply(second))

@@ -1,10 +1,9 @@
 // Changing a hold's pickup branch while its copy is on the way.
 import tasks
-import server/scenarios { day, move_clock, wait }
-import server/test_db
+import server/scenarios { day, move_clock }
 import ./scene {
-  Person, central, emma, make_copy, make_patron, make_title, north, refusal, set_cap, south,
-  with_library,
+  Person, all_rows, central, emma, expiry_lag, make_copy, make_patron, make_title, north, pass,
+  refusal, set_cap, south, with_library,
 }
 
 with scenarios
@@ -16,10 +15,6 @@ fn send_to_ann(dee: Person) -> (Person, Int) {
   hold = ann.place(emma, north)
   expect dee.check_in("E1", central) == "send to North for hold {hold}"
   (ann, hold)
-}
-
-fn holds_and_copies() -> List<List<Text?>> {
-  test_db.rows("select hold::text from hold union all select copy::text from copy order by 1")
 }
 
 test "a copy on its way follows its hold to a new pickup branch" {
@@ -89,7 +84,8 @@ test "a late list shows which branch a copy left for, whichever its hold has sin
 test "a refused change leaves a hold in transit and its copy as they were" {
   with_library(dee => {
     (ann, hold) = send_to_ann(dee)
-    before = holds_and_copies()
+    bob = make_patron("bob")
+    before = all_rows()
     for body in [
       `{"is_frozen":true}`,
       `{"is_frozen":false,"pickup_branch_id":3}`,
@@ -100,8 +96,8 @@ test "a refused change leaves a hold in transit and its copy as they were" {
     }
 
     expect refusal(ann.move_pickup(hold, 9)) == "404 unknown_branch"
-    for other in [make_patron("bob"), dee] { expect other.move_pickup(hold, south).status() == 404 }
-    expect holds_and_copies() == before
+    for other in [bob, dee] { expect other.move_pickup(hold, south).status() == 404 }
+    expect all_rows() == before
   })
 }
 
@@ -116,18 +112,14 @@ test "a hold that's ready or has ended can't move, even to where it is" {
     }
 
     if status == "collected" { expect dee.check_out("E1", north, ann.id).status() == 200 }
-    if status == "expired" {
-      move_clock(day * 7)
-      wait(3s)
-    }
-
+    if status == "expired" { pass(day * 7 + expiry_lag) }
     expect ann.status_of(hold) == status
-    before = holds_and_copies()
+    before = all_rows()
     for branch in [south, north] {
       expect refusal(ann.move_pickup(hold, branch)) == "409 not_waiting"
     }
 
-    expect holds_and_copies() == before
+    expect all_rows() == before
   })
 }
 
@@ -164,14 +156,14 @@ test "a hold can't take a local-only copy away from its home, and keeps it" {
     ann = make_patron("ann")
     hold = ann.place(emma, central)
     expect dee.check_in("L1", north) == "send to Central for hold {hold}"
-    before = holds_and_copies()
+    before = all_rows()
     for away in [north, south] {
       expect refusal(ann.move_pickup(hold, away)) == "409 local_only"
     }
 
     expect refusal(ann.move_pickup(hold, 9)) == "404 unknown_branch"
     expect ann.move_pickup(hold, central).status() == 200
-    expect holds_and_copies() == before
+    expect all_rows() == before
     expect dee.check_in("L1", central) == "set_aside at Central for hold {hold}"
   })
 }

@@ -2,9 +2,10 @@ import server/db { Db }
 import server/scenarios { day, move_clock }
 import server/test_db
 import ./scene {
-  central, emma, make_copy, make_patron, make_title, north, south, refusal, set_cap, with_library,
-  Person, admin, make_emmas, set_pulling, with_upgraded_server,
+  Person, admin, central, emma, first_admin, make_copy, make_emmas, make_patron, make_title, north,
+  refusal, set_cap, set_pulling, south, with_library, with_upgraded_server,
 }
+import ./database
 
 with scenarios
 
@@ -459,7 +460,7 @@ const copies_on_their_way: Sql = """
   """
 
 test "a late list counts copies that were already in transit from the upgrade" {
-  with_upgraded_server(23, copies_on_their_way, () => {
+  with_upgraded_server(database.before_hold_limits, copies_on_their_way, () => {
     move_clock(1h)
     path = "/branches/{central}/late-transits?days=0&limit=1"
     first = admin().get(path)
@@ -481,8 +482,8 @@ const copy_sent_to_north: Sql = """
   """
 
 test "a late list doesn't say where a copy was sent to before the upgrade" {
-  with_upgraded_server(33, copy_sent_to_north, () => {
-    staff = Person { id: 1, client: admin() }
+  with_upgraded_server(database.before_closings, copy_sent_to_north, () => {
+    staff = first_admin()
     page = staff.late_page(north, "days=0")
     expect page.int_at("items.0.sent_from_branch_id") == central
     expect not page.contains("sent_to_branch_id")

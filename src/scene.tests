@@ -4,7 +4,7 @@ import json
 import sql
 import time
 import server/db { Schema }
-import server/scenarios { Reply, TestClient, as_user }
+import server/scenarios { Reply, TestClient, as_user, move_clock, wait }
 import server/test_db
 import ./access { Role }
 import ./database
@@ -16,15 +16,33 @@ pub fn with_server(scene: fn()) {
   test_db.run(main.main, database.Migrations.steps, settings: ["ADMIN_TOKEN={admin_token}"], scene)
 }
 
-// Starts the server on rows that a build with only the first `steps` migrations left.
-pub fn with_upgraded_server(steps: Int, old_rows: Sql, scene: fn()) {
+// Starts the server on rows that were left by an older build, which had only those migrations.
+pub fn with_upgraded_server(old_steps: [db.Step], old_rows: Sql, scene: fn()) {
   test_db.run(
     main.main,
-    database.Migrations.steps[..steps],
+    old_steps,
     settings: ["ADMIN_TOKEN={admin_token}"],
     inserts: [old_rows],
     scene,
   )
+}
+
+// How long the expiry job may take to notice a deadline.
+pub const expiry_lag = 3s
+
+// Passes just that much time, and lets the expiry job catch up in the last of it.
+pub fn pass(span: Duration) {
+  move_clock(span - expiry_lag)
+  wait(expiry_lag)
+}
+
+pub fn all_rows() -> List<List<Text?>> {
+  test_db.rows("""
+    select account::text from account union all select card::text from card
+    union all select branch::text from branch union all select title::text from title
+    union all select copy::text from copy union all select hold::text from hold
+    order by 1
+    """)
 }
 
 pub fn with_token(name: Str, token: Str) -> TestClient {
@@ -34,6 +52,8 @@ pub fn with_token(name: Str, token: Str) -> TestClient {
 pub fn admin() -> TestClient { with_token("admin", admin_token) }
 
 pub data Person { id: Int, client: TestClient }
+
+pub fn first_admin() -> Person { Person { id: 1, client: admin() } }
 
 // The same person, whose requests all have one Idempotency-Key.
 pub fn Person.with_key(self, key: Str) -> Person {
