@@ -215,3 +215,19 @@ pub fn Person.late_page(self, branch_id: Int, query: Str = "") -> Reply {
 pub fn Person.late_list(self, branch_id: Int, query: Str = "") -> List<Text> {
   barcodes(@late_page(branch_id, query))
 }
+
+// ## Beginnings that several files share
+
+// Leaves E1 shelved at Central, and E2 set aside at North for a hold that has ended. Returns Bob,
+// whose hold 2 is next, and is for North too.
+pub fn cancel_ahead_of_bob(dee: Person) -> Person {
+  make_copy("E1", emma, central)
+  make_copy("E2", emma, south)
+  (ann, bob) = (make_patron("ann", cap: 3), make_patron("bob", cap: 3))
+  _ = ann.place(emma, north)
+  expect dee.check_in("E2", north) == "set_aside at North for hold 1"
+  _ = bob.place(emma, north)
+  expect dee.all_pulls() == "Central: E1 for hold 2"
+  expect ann.client.delete("/holds/1").status() == 204
+  bob
+}
