@@ -1,7 +1,7 @@
 import server/scenarios { day, move_clock }
 import ./scene {
-  admin, central, emma, first_admin, make_copy, make_patron, make_title, north, refusal, set_cap,
-  south, with_library, with_upgraded_server,
+  admin, central, emma, first_admin, make_copy, make_patron, make_title, north, refusal,
+  send_to_ann, set_cap, south, with_library, with_upgraded_server,
 }
 import ./database
 
@@ -133,6 +133,41 @@ test "a copy stays on the late list when its hold is canceled" {
     expect ann.client.delete("/holds/{hold}").status() == 204
     page = dee.late_page(north, "days=0")
     expect page.text_at("items.0.sent_at") == sent_at and not page.contains("hold_id")
+  })
+}
+
+test "a late copy moves to the new branch's late list, and is just as late" {
+  with_library(dee => {
+    (ann, hold) = send_to_ann(dee)
+    move_clock(day * 6)
+    late = dee.late_page(north)
+    expect late.text_at("items.0.barcode") == "E1" and late.int_at("items.0.hold_id") == hold
+    expect late.int_at("items.0.sent_from_branch_id") == central
+    for _ in 0..2 {
+      expect ann.move_pickup(hold, south).status() == 200
+      expect dee.late_list(north) == []
+      expect dee.late_page(south).json_at("items") == late.json_at("items")
+    }
+  })
+}
+
+test "a late list shows which branch a copy left for, whichever its hold has since chosen" {
+  with_library(dee => {
+    make_copy("E1", emma, south)
+    ann = make_patron("ann", cap: 3)
+    hold = ann.place(emma, north)
+    expect dee.check_in("E1", south) == "send to North for hold {hold}"
+    expect ann.move_pickup(hold, central).status() == 200
+    move_clock(day * 6)
+    late = dee.late_page(central)
+    expect late.text_at("items.0.barcode") == "E1"
+    expect late.int_at("items.0.sent_from_branch_id") == south
+    expect late.int_at("items.0.sent_to_branch_id") == north
+
+    expect dee.check_in("E1", north) == "send to Central for hold {hold}"
+    resent = dee.late_page(central, "days=0")
+    expect resent.int_at("items.0.sent_from_branch_id") == north
+    expect resent.int_at("items.0.sent_to_branch_id") == central
   })
 }
 

@@ -231,3 +231,12 @@ pub fn cancel_ahead_of_bob(dee: Person) -> Person {
   expect ann.client.delete("/holds/1").status() == 204
   bob
 }
+
+// Has E1, whose home is Central, sent from there to North for Ann. Returns her and her hold's id.
+pub fn send_to_ann(dee: Person) -> (Person, Int) {
+  make_copy("E1", emma, central)
+  ann = make_patron("ann", cap: 3)
+  hold = ann.place(emma, north)
+  expect dee.check_in("E1", central) == "send to North for hold {hold}"
+  (ann, hold)
+}
