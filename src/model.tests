@@ -1,20 +1,13 @@
-// Compares the server with a plain model of the library, which shares no code with it.
-import json
-import server/scenarios { day }
-import server/test_db
-import ./scene {
-  Person, branch_names, make_copy, make_patron, make_title, pass, refusal, set_cap, set_pulling,
-  set_terms, with_library,
-}
-
-with scenarios
+// A plain model of the library, which shares no code with the server. driver.tests takes its steps
+// on the server too, and agreement.tests and races.tests compare the two.
+import ./scene { branch_names }
 
 // The world is small, so that steps often meet.
-type BranchId = Int where 1 <= it <= 3
-type TitleId = Int where 1 <= it <= 2
-type Who = Int where 0 <= it < 4
-type WhichCopy = Int where 0 <= it < 5
-type Cap = Int where 0 <= it <= 2
+pub type BranchId = Int where 1 <= it <= 3
+pub type TitleId = Int where 1 <= it <= 2
+pub type Who = Int where 0 <= it < 4
+pub type WhichCopy = Int where 0 <= it < 5
+pub type Cap = Int where 0 <= it <= 2
 
 pub type Step =
   | place(Who, TitleId, BranchId)
@@ -32,9 +25,7 @@ pub type Step =
   | pass_four_days
 
 // The answer to a step that isn't sent, such as canceling a hold that was never placed.
-const skipped: Str = "skipped"
-
-// ## The model
+pub const skipped: Str = "skipped"
 
 pub data Book {
   title: Int,
@@ -71,7 +62,7 @@ fn Request.end(edit self, status: Str) {
   self = Request { who: @who, title: @title, pickup: @pickup, status }
 }
 
-fn Model.open_request(self, who: Int, title: Int) -> Int? {
+pub fn Model.open_request(self, who: Int, title: Int) -> Int? {
   @requests.find_where(request => {
     request.who == who
       and request.title == title
@@ -79,17 +70,19 @@ fn Model.open_request(self, who: Int, title: Int) -> Int? {
   })
 }
 
-fn Model.last_request(self, who: Int, title: Int) -> Int? {
+pub fn Model.last_request(self, who: Int, title: Int) -> Int? {
   @requests.find_last_where(request => request.who == who and request.title == title)
 }
 
-fn Model.holder(self, book: Int) -> Int? { @requests.find_where(request => request.book == book) }
+pub fn Model.holder(self, book: Int) -> Int? {
+  @requests.find_where(request => request.book == book)
+}
 
 fn Model.room(self, who: Int) -> Int {
   @caps[who] - @requests.count(request => request.who == who and request.book is not none)
 }
 
-fn Model.could_have(self, request: Request, book: Int) -> Bool {
+pub fn Model.could_have(self, request: Request, book: Int) -> Bool {
   if request.title != @books[book].title or request.status != "waiting" { return false }
   if request.is_frozen { return false }
   if @books[book].is_local and request.pickup != @books[book].home { return false }
@@ -101,7 +94,7 @@ fn Model.entitled(self, book: Int) -> Int? {
 }
 
 // The request that each earmarked book is for.
-fn Model.earmarks(self, scanned: Int? = none) -> Map<Int, Int> {
+pub fn Model.earmarks(self, scanned: Int? = none) -> Map<Int, Int> {
   var marks = Map<Int, Int>()
   for at, request in @requests {
     var choices = List<(Bool, Bool, Bool, Int)>()
@@ -122,7 +115,7 @@ fn Model.earmarks(self, scanned: Int? = none) -> Map<Int, Int> {
   marks
 }
 
-fn Model.pull_list(self, branch: Int) -> List<Text> {
+pub fn Model.pull_list(self, branch: Int) -> List<Text> {
   marks = @earmarks()
   var pulls = List<Text>()
   for number, book in @books {
@@ -139,6 +132,39 @@ fn Model.pull_list(self, branch: Int) -> List<Text> {
   }
 
   pulls
+}
+
+// The copies that have been on their way to the branch for that long, each with its trip.
+pub fn Model.late_list(self, branch: Int, days: Int) -> List<Text> {
+  var late = List<Text>()
+  for number, book in @books {
+    is_coming = book.status == "in_transit" and book.at == branch
+    if is_coming and book.days_since_scan >= days { late.push("{number} {book.trip}") }
+  }
+
+  late
+}
+
+// Each is a title, its waiting holds and its copies.
+pub fn Model.demand(self, branch: Int) -> List<(Int, Int, Int)> {
+  var demand = List<(Int, Int, Int)>()
+  for title in [2, 1] {
+    waiting = @requests.count(request => {
+      request.title == title
+        and request.pickup == branch
+        and request.status == "waiting"
+        and not request.is_frozen
+    })
+
+    copies = @books.count(book => {
+      book.title == title and book.status != "lost" and (book.home == branch or not book.is_local)
+    })
+
+    if waiting > 0 { demand.push((title, waiting, copies)) }
+  }
+
+  demand.sort_with((a, b) => (a.1 * b.2, a.1) > (b.1 * a.2, b.1))
+  demand
 }
 
 fn Model.check_in(edit self, book: Int, here: Int) -> Text {
@@ -271,80 +297,7 @@ pub fn Model.apply(edit self, step: Step) -> Text {
   "200"
 }
 
-// ## Driving the server
-
-pub data People { dee: Person, patrons: List<Person> }
-
-// Takes the step on the server, and returns its answer. The model only says which hold is meant.
-pub fn Model.send(self, step: Step, people: People) -> Text {
-  (dee, patrons) = (people.dee, people.patrons)
-  reply = match step {
-    :place(who, title, pickup) => {
-      if @open_request(who, title) is not none { return skipped }
-      placed = patrons[who].try_place(title, pickup)
-      return if placed.status() == 201 { "hold {placed.int_at("id")}" } else { refusal(placed) }
-    }
-    :freeze(who, title) | :unfreeze(who, title) => {
-      at = @last_request(who, title) else return skipped
-      body = json.object().put("is_frozen", step is :freeze(_, _)).finish()
-      patrons[who].client.patch("/holds/{at + 1}", body)
-    }
-    :move_pickup(who, title, pickup) => {
-      at = @last_request(who, title) else return skipped
-      patrons[who].move_pickup(at + 1, pickup)
-    }
-    :cancel(who, title) => {
-      at = @last_request(who, title) else return skipped
-      patrons[who].client.delete("/holds/{at + 1}")
-    }
-    :change_cap(who, cap) => {
-      set_cap(patrons[who], cap)
-      return "200"
-    }
-    :change_hold_limit(who, limit) => {
-      set_terms(patrons[who], @caps[who], limit)
-      return "200"
-    }
-    :check_in(book, here) => return dee.check_in("{book}", here)
-    :check_out(book, here, who) => {
-      loan = dee.check_out("{book}", here, patrons[who].id)
-      var answer = "{loan.status()}"
-      for field in ["hold", "canceled_hold"] {
-        if not loan.contains("\"{field}\":") { continue }
-        answer.add(", {field} {loan.int_at("{field}.id")} {loan.text_at("{field}.status")}")
-      }
-
-      return answer
-    }
-    :lose(book) => dee.report_loss("{book}")
-    :skip(book) => dee.skip("{book}")
-    :change_pulling(branch, is_pulling) => set_pulling(branch, is_pulling)
-    :pass_four_days => {
-      pass(day * 4)
-      return "200"
-    }
-  }
-
-  "{reply.status()}"
-}
-
-// Takes the step in both, and compares their answers.
-pub fn Model.take_step(edit self, step: Step, people: People) {
-  answer = @send(step, people)
-  expect answer == @apply(step)
-}
-
-// Adds the model's copies and patrons to the server.
-pub fn Model.set_up(self, dee: Person) -> People {
-  _ = make_title("Dune")
-  for number, book in @books { make_copy("{number}", book.title, book.home, book.is_local) }
-  People {
-    dee,
-    patrons: List.filled_by(@caps.size, who => make_patron("patron {who}", @caps[who])),
-  }
-}
-
-// A line for each hold, copy and branch, as `saved_rows` should find them.
+// A line for each hold, copy and branch, as `driver.saved_rows` should find them.
 pub fn Model.rows(self) -> List<Text> {
   holds = @requests.map(request => {
     "{request.status} at {request.pickup}, frozen {request.is_frozen}, copy {request.book else -1}"
@@ -353,213 +306,4 @@ pub fn Model.rows(self) -> List<Text> {
 
   books = @books.map(book => "{book.status} at {book.at}, skipped {book.is_skipped}")
   holds + books + @is_pulling.map(is_pulling => "pulling {is_pulling}")
-}
-
-pub fn saved_rows() -> List<Text> {
-  holds = test_db.rows("""
-    select format('%s at %s, frozen %s, copy %s, due in %s', status, pickup_branch_id,
-      is_frozen::text, case when status in ('in_transit', 'ready') then copy_id - 1 else -1 end,
-      coalesce(round(extract(epoch from collect_by - now()) / 86400), 0))
-    from hold order by id
-    """)
-  copies = test_db.rows("""
-    select format('%s at %s, skipped %s', status, branch_id,
-      ((status = 'shelved' and skipped_until > now()) is true)::text)
-    from copy order by id
-    """)
-  branches = test_db.rows("select format('pulling %s', is_pulling::text) from branch order by id")
-  (holds + copies + branches).map(row => row[0] else panic("format never gives a null"))
-}
-
-fn Model.compare_lists(self, dee: Person, branch: Int) {
-  expect saved_rows() == @rows()
-  holds = dee.client.get("/holds")
-  for at, request in @requests { expect holds.text_at("items.{at}.status") == request.status }
-
-  expect dee.pull_list(branch) == @pull_list(branch)
-
-  for days in [0, 3] {
-    var late = List<Text>()
-    for number, book in @books {
-      is_coming = book.status == "in_transit" and book.at == branch
-      if is_coming and book.days_since_scan >= days { late.push("{number} {book.trip}") }
-    }
-
-    page = dee.late_page(branch, "days={days}")
-    rows = List.filled_by(page.int_at("items.size"), i => {
-      (from, to) = ("items.{i}.sent_from_branch_id", "items.{i}.sent_to_branch_id")
-      "{page.text_at("items.{i}.barcode")} from {page.int_at(from)} to {page.int_at(to)}"
-    })
-
-    expect rows.sorted() == late
-  }
-
-  // Each is a title, its waiting holds and its copies.
-  var demand = List<(Int, Int, Int)>()
-  for title in [2, 1] {
-    waiting = @requests.count(request => {
-      request.title == title
-        and request.pickup == branch
-        and request.status == "waiting"
-        and not request.is_frozen
-    })
-
-    copies = @books.count(book => {
-      book.title == title and book.status != "lost" and (book.home == branch or not book.is_local)
-    })
-
-    if waiting > 0 { demand.push((title, waiting, copies)) }
-  }
-
-  demand.sort_with((a, b) => (a.1 * b.2, a.1) > (b.1 * a.2, b.1))
-  page = dee.client.get("/branches/{branch}/demand")
-  expect demand == List.filled_by(
-    page.int_at("items.size"),
-    i => (
-      page.int_at("items.{i}.title_id"),
-      page.int_at("items.{i}.waiting_holds"),
-      page.int_at("items.{i}.copies"),
-    ),
-  )
-}
-
-// Each round also places a hold and checks a copy in, so that there are lines to get wrong.
-data Round { who: Who, title: TitleId, pickup: BranchId, step: Step, book: WhichCopy, at: BranchId }
-type Rounds = List<Round> where it.size <= 16
-
-test "the server agrees with a plain model of the library" (rounds: Rounds) {
-  set_time_limit(5m)
-  with_library(dee => {
-    var model = Model {
-      caps: [1, 1, 2, 2],
-      books: [(1, 1, false), (1, 2, true), (1, 3, false), (2, 1, true), (2, 2, false)].map(
-        ((title, home, is_local)) => Book { title, home, is_local, at: home }
-      ),
-    }
-
-    people = model.set_up(dee)
-    for round in rounds {
-      model.take_step(:place(round.who, round.title, round.pickup), people)
-      model.take_step(round.step, people)
-      model.compare_lists(dee, round.at)
-      model.take_step(:check_in(round.book, round.at), people)
-    }
-
-    for branch in 1..=3 { model.compare_lists(dee, branch) }
-  })
-}
-
-// Generated steps seldom change the pickup of a hold whose copy is on its way.
-test "the server agrees with the model on each change of pickup in transit" {
-  set_time_limit(5m)
-  (is_local, pickup, next_scan) = (each(false, true), each(1..=3), each(1..=3))
-  with_library(dee => {
-    var model = Model { caps: [1, 1], books: [Book { title: 1, home: 1, is_local, at: 1 }] }
-    people = model.set_up(dee)
-    sending: List<Step> = [:place(0, 1, 1), :place(1, 1, 1), :check_in(0, 2), :pass_four_days]
-    for step in sending { model.take_step(step, people) }
-    for step in [Step.move_pickup(0, 1, pickup), :check_in(0, next_scan), :move_pickup(0, 1, 1)] {
-      model.take_step(step, people)
-      for branch in 1..=3 { model.compare_lists(dee, branch) }
-    }
-  })
-}
-
-// Takes a loan, and looks for the harm that it mustn't do, whatever the rule for lending says.
-fn Model.take_loan(edit self, book: WhichCopy, who: Who, people: People) {
-  before = copy self
-  @take_step(:check_out(book, @books[book].at, who), people)
-  if @books[book].status == before.books[book].status {
-    expect saved_rows() == before.rows()
-    return
-  }
-
-  // The borrower ties up no other copy of the title, now or later.
-  for status in ["waiting", "in_transit", "ready"] {
-    query = "title_id={@books[book].title}&status={status}"
-    expect people.patrons[who].client.get("/holds?{query}").int_at("items.size") == 0
-  }
-
-  if before.holder(book) is not none { return }
-  for at, request in before.requests {
-    if not before.could_have(request, book) { continue }
-    if request.who == who { break }
-    expect before.books[book].status == "shelved" and @earmarks().values().has(at)
-  }
-}
-
-data Visit { who: Who, title: TitleId, pickup: BranchId, step: Step, loan: (WhichCopy, Who)? }
-type Visits = List<Visit> where it.size <= 12
-
-// Looks for a wasted trip, whatever the rule for earmarks says. No shelved copy need be fetched
-// from another branch for a hold, if the set-aside ones that it could have are enough for everyone.
-fn Model.check_trips(self, dee: Person) {
-  waiting = @requests.count(request => request.status == "waiting")
-  for at, request in @requests {
-    would_do = List.filled_by(@books.size, number => number).count(number => {
-      book = @books[number]
-      book.status == "set_aside"
-        and @holder(number) is none
-        and @is_pulling[book.at - 1]
-        and @could_have(request, number)
-    })
-
-    if would_do < waiting { continue }
-    for number, book in @books {
-      if book.at == request.pickup { continue }
-      expect not dee.pull_list(book.at).has("{number} for hold {at + 1}")
-    }
-  }
-}
-
-fn Model.take_visit(edit self, visit: Visit, people: People) {
-  @take_step(:place(visit.who, visit.title, visit.pickup), people)
-  @check_trips(people.dee)
-  @take_step(visit.step, people)
-  if visit.loan is some((book, who)) { @take_loan(book, who, people) }
-  expect saved_rows() == @rows()
-  for branch in 1..=3 { expect people.dee.pull_list(branch) == @pull_list(branch) }
-}
-
-fn mostly_one_title() -> Model {
-  Model {
-    caps: [1, 1, 2, 2],
-    books: [(1, 1, false), (1, 2, false), (1, 2, true), (1, 3, false), (2, 3, false)].map(
-      ((title, home, is_local)) => Book { title, home, is_local, at: home }
-    ),
-  }
-}
-
-// The rounds above check copies in, which soon leaves none on the shelves to earmark.
-test "the server agrees with the model while copies are on the shelves" (visits: Visits) {
-  set_time_limit(5m)
-  with_library(dee => {
-    var model = mostly_one_title()
-    people = model.set_up(dee)
-    for visit in visits { model.take_visit(visit, people) }
-  })
-}
-
-data Leftover { book: WhichCopy, at: BranchId }
-type Leftovers = List<Leftover> where 1 <= it.size <= 3
-type FewVisits = List<Visit> where it.size <= 6
-
-// The visits above seldom leave a copy set aside for a hold that has ended.
-test "the server agrees with the model while copies are left set aside" (
-  leftovers: Leftovers,
-  visits: FewVisits,
-) {
-  set_time_limit(5m)
-  with_library(dee => {
-    var model = mostly_one_title()
-    people = model.set_up(dee)
-    for Leftover { book, at } in leftovers {
-      title = model.books[book].title
-      for step in [Step.place(0, title, at), :check_in(book, at), :cancel(0, title)] {
-        model.take_step(step, people)
-      }
-    }
-
-    for visit in visits { model.take_visit(visit, people) }
-  })
 }

@@ -1,6 +1,7 @@
 // Requests that overlap at the worst moment. desk.tests has others, in orders that are simulated.
 import tasks
 import server/scenarios { start, wait }
+import ./driver { Driver, saved_rows }
 import ./model { Book, Model, Step }
 import ./overlap { Pause }
 import ./scene { central, emma, expiry_lag, make_copy, make_patron, north, south, with_library }
@@ -69,7 +70,7 @@ fn steps_to(start: Start) -> List<Step> {
 
 // Overlaps two steps, and expects the answers and the rows of one after the other, in either order.
 fn race(start: Start, pause: Pause, first: Step, second: Step) {
-  var before = Model {
+  library = Model {
     caps: [1, 1],
     books: [emma, emma, dune].map(title => Book {
       title,
@@ -80,22 +81,22 @@ fn race(start: Start, pause: Pause, first: Step, second: Step) {
   }
 
   // A step that changes nothing has no write to pause at. It's still raced as the second.
-  var trial = copy before
+  var trial = copy library
   for step in steps_to(start) { _ = trial.apply(step) }
   unchanged = (trial.rows(), copy trial.caps)
   _ = trial.apply(first)
   if (trial.rows(), trial.caps) == unchanged { return }
 
   with_library(dee => {
-    people = before.set_up(dee)
-    for step in steps_to(start) { before.take_step(step, people) }
-    (a, b) = overlap.run(pause, () => before.send(first, people), () => before.send(second, people))
+    var driver = Driver(library, dee)
+    for step in steps_to(start) { driver.take_step(step) }
+    (a, b) = overlap.run(pause, () => driver.send(first), () => driver.send(second))
     wait(expiry_lag)  // An expiry that lost the race is tried again.
 
-    var in_order = copy before, reversed = copy before
+    var in_order = copy driver.model, reversed = copy driver.model
     (a1, b1) = (in_order.apply(first), in_order.apply(second))
     (b2, a2) = (reversed.apply(second), reversed.apply(first))
-    expect [(a1, b1, in_order.rows()), (a2, b2, reversed.rows())].has((a, b, model.saved_rows()))
+    expect [(a1, b1, in_order.rows()), (a2, b2, reversed.rows())].has((a, b, saved_rows()))
   })
 }
 
