@@ -4,7 +4,7 @@ import time
 from collections import Counter, defaultdict, namedtuple
 from statistics import median
 
-from service import call, servers, sql
+from service import call, is_accepted, servers, sql
 
 SEED = """
 insert into branch (name) select 'branch ' || n from generate_series(1, 20) n;
@@ -69,13 +69,12 @@ def check_loans(barcodes, is_spare):
     """A walk-in asks for each copy. This goes by the median, since other tests share the machine."""
     times = []
     for barcode in barcodes:
+        scan = {"barcode": barcode, "branch_id": 1, "card_id": 1}
         started = time.monotonic()
-        try:
-            loan = call("POST", "/check-outs", {"barcode": barcode, "branch_id": 1, "card_id": 1})
-        except AssertionError as refusal:
-            assert not is_spare and "held_for_another" in str(refusal), refusal
+        if is_spare:
+            assert call("POST", "/check-outs", scan) == {}
         else:
-            assert is_spare and loan == {}, f"{barcode} was lent: {loan}"
+            assert not is_accepted("POST", "/check-outs", scan, or_conflict="held_for_another"), barcode
         times.append(time.monotonic() - started)
 
     print(f"{'lending' if is_spare else 'refusing'} a copy took {median(times) * 1000:.0f} ms")

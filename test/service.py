@@ -6,14 +6,25 @@ import subprocess
 import time
 import urllib.error
 import urllib.request
+from collections import namedtuple
 
 TOKEN = "the-admin-token-for-scripts"
 PORT = int(os.environ["PORT"])
 opener = urllib.request.build_opener(urllib.request.ProxyHandler({}))
 
 
+class Refusal(Exception):
+    """A reply that isn't a 2xx. Its `code` is None if it has none."""
+
+    def __init__(self, request, status, body):
+        super().__init__(f"{request}: {status} {body}")
+        self.status, self.code = status, None
+        with contextlib.suppress(json.JSONDecodeError):
+            self.code = json.loads(body).get("code")
+
+
 def call(method, path, body=None, token=TOKEN, server=0):
-    """Returns the reply's JSON, and raises unless its status is a 2xx."""
+    """Returns the reply's JSON, or raises a Refusal."""
     request = urllib.request.Request(
         f"http://127.0.0.1:{PORT + server}{path}",
         method=method,
@@ -24,7 +35,28 @@ def call(method, path, body=None, token=TOKEN, server=0):
         with opener.open(request, timeout=60) as reply:
             return json.loads(reply.read() or "null")
     except urllib.error.HTTPError as error:
-        raise AssertionError(f"{method} {path}: {error.code} {error.read()}") from None
+        raise Refusal(f"{method} {path}", error.code, error.read()) from None
+
+
+def is_accepted(method, path, body, *, or_conflict, token=TOKEN, server=0):
+    """Whether the request succeeds. The only refusal that it may get is a 409 with that code."""
+    try:
+        call(method, path, body, token, server)
+    except Refusal as refusal:
+        if (refusal.status, refusal.code) != (409, or_conflict):
+            raise
+        return False
+    return True
+
+
+Patron = namedtuple("Patron", "card token")
+
+
+def add_patron(**terms):
+    """Adds an account with a token, and a card with that `cap` and perhaps a `hold_limit`."""
+    card = call("POST", "/accounts", {"name": "patron", "role": "patron"})["id"]
+    call("PUT", f"/cards/{card}", terms)
+    return Patron(card, call("POST", f"/accounts/{card}/token", {})["token"])
 
 
 def sql(statements):
@@ -33,7 +65,7 @@ def sql(statements):
 
 def wait_until_up(server):
     for _ in range(600):
-        with contextlib.suppress(OSError, AssertionError):
+        with contextlib.suppress(OSError, Refusal):
             return call("GET", "/branches", server=server)
         time.sleep(0.1)
     raise AssertionError("the server didn't start")
