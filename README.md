@@ -1,23 +1,28 @@
 # holds
 
-An HTTP service on Postgres that gives each returned library copy to the earliest eligible hold, across several branches. Patrons place holds and choose where to pick up. Staff check a copy in, and are told to set it aside, send it to another branch or reshelve it.
+This is an HTTP service for a public library with several branches. It gives each returned copy to the earliest eligible hold, and keeps its data in Postgres.
 
-A hold is passed over, and keeps its place, while it's frozen, while its card is at its cap on assigned copies, or if the copy is local-only and the pickup is at another branch. A copy stays set aside for 7 days, not counting any time that its branch is closed. Then its hold expires, and the copy goes on the branch's pull list, to be checked in for the next in line.
+A patron places a hold, which asks for the next available copy of a title, and chooses where to pick it up. When staff check a copy in, the service tells them to set it aside, send it to another branch or reshelve it.
 
-Each waiting hold earmarks one copy, from its pickup branch if it can. That's a shelved one, or one that's still set aside for a hold that has ended. Staff fetch only the shelved copies that are earmarked, and the spare ones can be lent to anyone. Earmarks aren't stored, but worked out whenever they're needed. NOTES.md has the smaller rules.
+A hold is passed over, and keeps its place, while it's frozen, while its card is at its cap on assigned copies, or if the copy is local-only and the pickup is at another branch. A copy stays set aside for 7 days, not counting any time that its branch is closed. Then its hold expires, and the copy is to be checked in for the next in line.
+
+Each waiting hold also earmarks one copy, from its pickup branch if it can. That's a shelved one, or one that's still set aside for a hold that has ended. A branch's pull list tells staff which copies to fetch and check in. A shelved copy that isn't earmarked is spare, and can be lent to anyone. Earmarks aren't stored, but are worked out whenever they're needed.
+
+NOTES.md has the smaller rules, and AGENTS.md says how to work on the code.
 
 ## Running it
 
-It needs Postgres 14 or later. Build it with `stet build`, and then:
+You need Stet and Postgres 14 or later. The example also uses openssl, and curl 7.82 or later. Run these commands in the project's folder, to build the server and start it on a development database:
 
+    stet build
     export ADMIN_TOKEN=$(openssl rand -hex 16)
-    kit/bin/with-database tmp/main
+    kit/bin/with-database tmp/main 2> server.log &
+    server=$!
+    curl -s -w '\n' --retry 30 --retry-delay 1 --retry-connrefused 127.0.0.1:8080/healthz
 
-That serves http://127.0.0.1:8080 on a development database. To use your own, set `DATABASE_URL` and run `tmp/main` by itself. It makes its tables, and several servers can share them. `HOST` and `PORT` say where it listens, and `HOSTS` lists the names that it answers to. Only `ADMIN_TOKEN` signs in the first administrator, account 1.
+`ADMIN_TOKEN` signs in the first administrator, who has account 1. The server doesn't start unless it's at least 16 bytes long. In the same shell, add two branches, a title with one copy, and a patron with a card. The ids here are those of a new database.
 
-In another shell with the same `ADMIN_TOKEN`:
-
-    as() { token=$1 path=$2; shift 2; curl -s -w '\n' -H "Authorization: Bearer $token" "127.0.0.1:8080$path" "$@"; }
+    as() { token=$1 route=$2; shift 2; curl -s -w '\n' -H "Authorization: Bearer $token" "127.0.0.1:8080$route" "$@"; }
     as $ADMIN_TOKEN /branches --json '{"name": "Central"}'
     as $ADMIN_TOKEN /branches --json '{"name": "North"}'
     as $ADMIN_TOKEN /titles --json '{"name": "Emma"}'
@@ -26,11 +31,16 @@ In another shell with the same `ADMIN_TOKEN`:
     as $ADMIN_TOKEN /cards/2 -X PUT --json '{"cap": 3}'
     ANN=$(as $ADMIN_TOKEN /accounts/2/token -X POST | cut -d'"' -f4)
 
-    as $ANN /holds --json '{"title_id": 1, "pickup_branch_id": 2}'
-    as $ADMIN_TOKEN /branches/2/demand
-    as $ADMIN_TOKEN /check-ins --json '{"barcode": "E1", "branch_id": 1}'   # "action":"send"
-    as $ADMIN_TOKEN /check-ins --json '{"barcode": "E1", "branch_id": 2}'   # "action":"set_aside"
-    as $ADMIN_TOKEN /check-outs --json '{"barcode": "E1", "branch_id": 2, "card_id": 2}'
+Ann now asks for Emma at North. Staff fetch the copy at Central, send it to North and lend it to her. Each comment shows part of the reply.
+
+    as $ANN /holds --json '{"title_id": 1, "pickup_branch_id": 2}'                         # "status":"waiting"
+    as $ADMIN_TOKEN /branches/1/pull-list                                                  # "barcode":"E1"
+    as $ADMIN_TOKEN /check-ins --json '{"barcode": "E1", "branch_id": 1}'                  # "action":"send"
+    as $ADMIN_TOKEN /check-ins --json '{"barcode": "E1", "branch_id": 2}'                  # "action":"set_aside"
+    as $ADMIN_TOKEN /check-outs --json '{"barcode": "E1", "branch_id": 2, "card_id": 2}'   # "status":"collected"
+    kill $server
+
+To use a database of your own, set `DATABASE_URL` and run `tmp/main` by itself. It makes its tables, and several servers can share them. `HOST` and `PORT` say where it listens, and `HOSTS` lists the names that it answers to.
 
 ### Shutting out someone who had `ADMIN_TOKEN`
 
@@ -74,31 +84,46 @@ The roles are `patron`, `desk` and `admin`, and each may do all that the one bef
 
 A hold's `status` goes from `waiting`, by `in_transit` if need be, to `ready`, and ends as `collected`, `canceled` or `expired`. A list has up to 100 `items`, and a `next` to pass as `?after=` if there are more. A write that repeats an `Idempotency-Key` header within a day gets its first reply, apart from issuing a token. One that was refused saved nothing, so it runs again under the same key. A refusal is JSON with an `error`, and often a `code`.
 
-## How sure it is
+## Limits in a large library
 
-The proofs cover what's decided, going by the holds and copies that were found. Finding the right ones, putting them in order, passing them to the code that decides, and saving its answer are only tested. The database also checks much of that, as listed further down.
+These times were measured on four cores, and the large libraries had up to 500,000 copies and 200,000 holds.
 
-**Proved,** of the line (src/queue.stet and the end of src/holds.stet):
+- **Check-ins slow down as lines get longer.** Sixteen desks that never paused made about 1,050 check-ins a second when lines were short, but only about 60 with lines of 1,000 holds. With a line of 15,000, a few got 503. That matters for a sorting machine or a batch, since desks that each scanned once a second waited at most 0.14 s.
+- **A single scan usually takes a few milliseconds.** A check-in that passes over 50,000 holds takes up to 1 s, and a check-out of a title with 200,000 copies takes 1.3 s.
+- **A branch's whole pull list takes under three seconds** if titles have about five copies, cards have a few holds, and the branch has about a twentieth of the library. Larger branches, and libraries with more copies a title or holds a card, took up to 14 s. No page took over 0.4 s.
+- **The demand report takes about 0.4 s for one page.** A branch's whole report of 8,200 rows took 8 to 11 s.
+- **Reopening a branch can hold up its desks.** With 10,000 ready holds, it took up to 1.3 s.
+- **Analyze the tables after an import.** Until Postgres has analyzed `hold`, check-ins can run at a quarter of their usual rate, and pull lists are slower too.
+
+## What is proved and what is tested
+
+The proofs cover what's decided, going by the holds and copies that were found. Finding the right ones, putting them in order, passing them to the code that decides, and saving its answer are only tested, though the database checks much of that too.
+
+### Proved
+
+These are proved of a title's line, in src/queue.stet and src/holds.stet:
 - The earliest eligible hold gets the copy, and nobody gets it only if no hold is eligible. A frozen hold or a card at its cap is never chosen.
 - A copy goes to its hold's pickup branch, or home if it has no hold. It's sent only if it isn't there yet. A local-only copy that has no hold yet goes home, whoever is waiting.
 - A check-in makes a hold ready just when it's at the pickup branch. Its deadline is then 7 days away, and scanning the copy there again doesn't move that. Stopping those days while the branch is closed is only tested.
 - A hold keeps its place, card, title and pickup branch when it's filled, collected or canceled, or goes back in line because its copy is lost. It's left with a deadline only if it's ready. Expiring a hold and changing its pickup branch aren't proved.
 
-**Proved,** of a title's earmarks (src/earmarks.stet):
+These are proved of a title's earmarks, in src/earmarks.stet:
 - A hold earmarks at most one copy, and only one that it's eligible for. No copy is earmarked twice.
 - A hold has an earmark whenever it's eligible for an available copy that no earlier hold has earmarked. It gets a local-only one at its pickup branch, or else another there, or else any. Ties go to the first. Which copies are available, and that set-aside ones come first, is only tested.
 
-**Proved,** of the desks' answers (src/desk.stet and src/loans.stet):
+These are proved of the desks' answers, in src/desk.stet and src/loans.stet:
 - A check-in's answer is for the scanned copy's hold. It says to set the copy aside just when it shows that hold as ready. It never says to reshelve a copy that has a hold.
 - A copy isn't lent if it's already on loan, or if it's local-only and away from home.
 - Nobody borrows a copy that's due to another card, which means that a check-in would give it to that card's hold. The one exception is a spare copy: one that's shelved and, counting it as available, isn't earmarked for another card. Earmarks don't stop whoever is first in line for the copy.
 - The lending rule refuses a loan only for one of those three reasons, and the one that it gives is true. That every other valid check-out succeeds is only tested.
-- A check-out shows a `hold` only if it's the borrower's, and shows it as collected, with that copy. For a spare copy, whose hold it is gets checked on every call.
+- A check-out shows a `hold` only if it's the borrower's, and shows it as collected, with that copy. When a spare copy collects a hold, the server checks on every call that the hold is the borrower's.
 - A check-out that collects no hold looks for the borrower's open hold on that title. It shows a `canceled_hold` just if it found one, and shows that one as canceled. That no open hold is left in the database is only tested.
 
-**Proved,** of every route (src/main.stet): nothing is written until the caller's token has been checked again. That the check refuses a replaced token is only tested.
+It's proved of every route, in src/main.stet, that nothing is written until the caller's token has been checked again. That the check refuses a replaced token is only tested.
 
-**Checked by the database at each commit** (src/database.stet), whichever route or job writes:
+### Checked by the database
+
+The database refuses any commit that breaks one of these rules, whichever route or job writes. They're all in src/database.stet.
 - A hold is filled only if it's eligible and no earlier eligible hold is waiting. A copy is reshelved, sent home or lent to a walk-in only if no eligible hold is waiting.
 - The one exception is a loan from the shelf, which may pass eligible holds if each of them has earmarked another copy. The database works out those earmarks for itself, after any hold that the loan canceled has ended. If the loan collects a hold, it looks only at the holds ahead of that one, so only the server protects a later hold's earmark.
 - A hold has one copy and a copy one hold. That copy is set aside at the hold's pickup branch if the hold is ready, and otherwise on its way there.
@@ -107,37 +132,10 @@ The proofs cover what's decided, going by the holds and copies that were found. 
 - No new hold takes a card over its hold limit, even in an import.
 - Account 1 has no stored token.
 
-A check sees only what's written, so a check-in writes its copy even if nothing changes. The checks on the line, and on giving back or collecting a copy, rely on every writer being serializable, as the server is. With all the checks, 16 desks on two servers made about 1,050 check-ins a second. While Postgres's statistics say that no hold has a copy, as just after an import, they make about 250, until it next analyzes the `hold` table.
+The checks on the line, and on giving back or collecting a copy, rely on every writer using serializable transactions, as the server does.
 
-**Only tested:** sign-in and roles, that patrons are kept apart, that a title's holds commit in the order of their ids and times, when a hold expires, which changes to a hold are accepted, that a refused one changes nothing, skips, branches that aren't pulling, the pull list, the demand report, the late list, and that a valid request is accepted.
-- The server is compared with a plain model on generated steps, and searched for a request that gets a 500.
-- Check-ins, check-outs, losses, cancellations, freezes, changes of pickup, lowered caps and expiry are forced to overlap in pairs, and have to act as if they took turns. Check-ins are also raced in a simulation and across two real servers, and crashed partway through.
-- A change of pickup in transit is also overlapped with each of those steps while one of the two is half saved. It's raced against its copy's arrival in a simulation and across two real servers.
-- Loans of spare copies, skips and closings of a branch are forced to overlap with each of those steps, and with each other. So is a loan that relies on a set-aside copy's earmark, with those steps and a closing. Walk-ins also race for a title's copies across two real servers.
-- Closing and reopening a branch are forced to overlap with each of those steps on a hold there. Generated spells of opening and closing have to leave each patron just seven open days.
-- A loan of another copy to a patron is forced to overlap with each of those steps on their hold. It's raced against the check-in that fills that hold across two real servers.
-- One card's holds are raced to its hold limit, in forced overlaps and across two real servers.
-- The upgrade is run on rows from before hold limits and late lists, including a token that was issued to account 1, on rows from before earmarks, on a branch that was already closed, and on a copy that was already on its way.
-- The steps to shut out someone who had `ADMIN_TOKEN` are taken after generated ways of keeping a token, and have to end each one.
-- Each route that writes is sent with a token that's replaced partway through.
-- A patron's replies are compared with and without another's waiting hold, apart from placing a hold, which is compared for two titles that the other might want.
-- Each of the database's checks above is sent a write that it has to refuse.
-- Three scripts take too long for the gate, so `slow/run` runs them. One has 400,000 copies and 150,000 holds. There a change of pickup in transit took under 30 ms, a check-in took 6 ms, or 0.3 s if it had to pass over 50,000 frozen holds, the demand report took about 0.4 s, and reopening a branch with 10,000 ready holds took 0.4 s, or up to 1.3 s by hand while desks were scanning. By hand, passing over 50,000 cards at their cap took 1 s.
-- Another script checks that a long search costs about what a short one does, that a report's cost doesn't multiply a title's copies by its holds, and that a pull list's page costs no more as the list grows.
-- A third has 20 branches, 500,000 copies and 200,000 holds, with five copies a title and four holds a card. All the pages of a pull list of 7,100 rows took 1.1 s, and a check-out took 5 ms.
+### Only tested
 
-A pull list takes longer where titles have more copies or cards have more holds, since each page works out its titles' earmarks afresh. These were timed by hand on four cores, in libraries of that same size. The limit of three seconds is only for about five copies a title, a few holds a card and a branch with about a twentieth of the library, and these times have been accepted.
+Everything else is only tested. That includes sign-in and roles, keeping patrons apart, the order in which holds are saved, expiry, changes to a hold, skips, closed branches, the three lists for staff, upgrades, the steps for shutting someone out, and that a valid request is accepted.
 
-| Library | A branch's whole list |
-|-|-|
-| Five copies a title, and one title with 300 copies and a very long line | 1.5 s |
-| Five copies a title, at a branch with a quarter or a third of the library | 9.5 s or 11 s |
-| Ten copies a title, with most holds on a few of the titles | 3 s |
-| Five copies a title, and 50 holds on every card, with caps of 5, 10 or 25 | 2 s, 3 s or 5 s |
-| 20 copies a title | 4 s |
-| 100 copies a title, added together or at random | 4.5 s or 11 s |
-| Popular titles with up to 1,500 copies, or up to 10,000, added at random | 6 s or 14 s |
-
-No page took over 0.4 s. A check-out took under 0.04 s for a title with up to 1,500 copies, and 1.3 s for one with 200,000.
-
-These times have been accepted too. A branch's whole demand report of 8,200 rows took 8 to 11 s. Sixteen desks that never paused made about 60 check-ins a second on titles with lines of 1,000, and a few got 503 with a line of 15,000. Desks that each scanned once a second waited at most 0.14 s.
+The tests compare the server with a plain model on generated steps, force pairs of requests to overlap, crash a check-in partway through, and race desks across two real servers. They also send each of the database's checks above a write that it has to refuse. `stet prove` runs the proofs, `stet test --scripts` runs the tests, and `slow/run` tries large libraries.
