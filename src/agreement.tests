@@ -1,5 +1,5 @@
 // The server has to agree with the model, and to do no harm even where the two agree.
-import server/scenarios { start }
+import server/scenarios
 import ./driver { Driver, saved_rows }
 import ./model { Book, BranchId, Model, Step, TitleId, WhichCopy, Who }
 import ./scene { with_library }

@@ -1,6 +1,6 @@
-// Requests that overlap at the worst moment. desk.tests has others, in orders that are simulated.
+// Requests that overlap at the worst moment. Other files have races in orders that are simulated.
 import tasks
-import server/scenarios { start, wait }
+import server/scenarios { wait }
 import ./driver { Driver, saved_rows }
 import ./model { Book, Model, Step }
 import ./overlap { Pause }
